@@ -1,0 +1,31 @@
+import ./river
+
+test "every river runs downhill, and reaches each site by one way" {
+  sites = each(Chapter.all).valley().sites
+  stops = sites.map(site => river.Stop { need: 0, share: 5, west: site.west, east: site.east })
+  expect river.runs_downhill(stops)
+  for at in 1..sites.size {
+    expect sites.count(site => site.west == at or site.east == at) == 1
+  }
+}
+
+test "every village has neighbors, and is their neighbor too" {
+  villages = each(Chapter.all).valley().villages
+  for at, own in villages {
+    expect own.neighbors.size > 0 and not own.neighbors.has(at)
+    for other in own.neighbors {
+      expect villages[other].neighbors.count(back => back == at) == 1
+    }
+  }
+}
+
+test "neighbors are next on the river, even past a weir, or joined by a footpath" {
+  petanu = Chapter.petanu.valley()
+  neighbors = petanu.villages[petanu.village_named("Manuaba")].neighbors
+  names = neighbors.map(other => petanu.villages[other].name)
+  expect names == ["Kedisan", "Pujung", "Pejeng", "Mas"]
+}
+
+test "a branch waters every village below it" {
+  expect Chapter.petanu.valley().villages_from(2) == [1, 3, 6, 4, 7]
+}
