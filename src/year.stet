@@ -1,0 +1,82 @@
+// A year's farming in every village of a valley.
+import ./calendar { Month }
+import ./chapter { Chapter }
+import ./crop { Conditions, Crop, full_crop }
+import ./imitation { Example, Plan }
+import ./pests { Habitat, Pests }
+import ./river { Flow, Share, Stop }
+import ./valley { Valley }
+
+pub data Farm { plan: Plan, pests: Pests, crop: Crop = Crop {} }
+
+// The farms are in the order of the valley's villages.
+pub data Year { farms: List<Farm> }
+
+pub fn Year.first(chapter: Chapter) -> Year {
+  Year {
+    farms: chapter.valley().villages.map(village => Farm {
+      plan: Plan { calendar: village.first_calendar, reason: :tradition },
+      pests: chapter.first_pests,
+    }),
+  }
+}
+
+// Returns where the water goes in a month, with the weirs set to these shares.
+pub fn Year.flow(self, valley: Valley, from_lake: Size, shares: [Share], month: Month) -> Flow {
+  stops = valley.sites.map(site => match site.place {
+    :village(at) => {
+      need = valley.villages[at].fields * @farms[at].plan.calendar.stage(month).water_per_field
+      Stop { need, share: 10, west: site.west, east: site.east }
+    }
+    :weir(at) => Stop { need: 0, share: shares[at], west: site.west, east: site.east }
+  })
+
+  river.flow(from_lake, stops)
+}
+
+// Grows the rice on the water that reached it, and then lets the pests breed and spread.
+pub fn Year.work(edit self, valley: Valley, month: Month, flow: Flow) {
+  claim @farms.size == old @farms.size
+  claim every at, farm in @farms { farm.plan == (old @farms)[at].plan }
+
+  habitats =
+    @farms.map(farm => Habitat { pests: farm.pests, stage: farm.plan.calendar.stage(month) })
+  for at, village in valley.villages {
+    edit farm = @farms[at]
+    gauge = flow.gauges[village.site]
+    farm.crop.grow(Conditions {
+      stage: habitats[at].stage,
+      potential: full_crop,
+      water_needed: gauge.stop.need,
+      water_taken: gauge.taken,
+      pests: farm.pests,
+    })
+
+    farm.pests = pests.next_month(habitats[at], village.neighbors.map(other => habitats[other]))
+  }
+}
+
+pub fn Year.example(self, village: Size) -> Example {
+  farm = @farms[village]
+  Example { village, calendar: farm.plan.calendar, harvest: farm.crop.harvested }
+}
+
+pub fn Year.neighbors_of(self, valley: Valley, village: Size) -> List<Example> {
+  valley.villages[village].neighbors.map(other => @example(other))
+}
+
+// Returns the next year, as it begins if nobody is persuaded. Every village looks at this year's
+// harvests, so an example travels one neighbor a year.
+pub fn Year.following(self, valley: Valley) -> Year {
+  claim result.farms.size == @farms.size
+  claim every at, farm in result.farms {
+    imitation.follows_best_neighbor(farm.plan, @example(at), @neighbors_of(valley, at))
+  }
+
+  Year {
+    farms: List.filled_by(@farms.size, at => Farm {
+      plan: imitation.choose(@example(at), @neighbors_of(valley, at)),
+      pests: @farms[at].pests,
+    }),
+  }
+}
