@@ -1,9 +1,11 @@
 // A game in one valley, and the player's moves. It knows nothing about the screen.
-import ./calendar { Month }
+import ./calendar { Calendar, Month }
 import ./chapter { Chapter }
 import ./river { Flow, Share }
 import ./valley { Valley }
-import ./year { Year }
+import ./year { Pledges, Year }
+
+pub const pledges_a_year = 3
 
 pub type Game {
   pub readonly chapter: Chapter,
@@ -12,19 +14,65 @@ pub type Game {
   // The month that will be played next.
   pub readonly month: Month = 0,
   pub readonly shares: List<Share>,
+  // These are for the next January that's played. Until then they can be withdrawn.
+  pub readonly pledges: Pledges,
 }
   claim @shares.size == @chapter.valley().weirs.size
   claim @current.farms.size == @chapter.valley().villages.size
+  claim @pledges.size == @current.farms.size
   claim every year in @past { year.farms.size == @current.farms.size }
 
+  // Only a few villages are persuaded in any year, and they do as they promised.
+  claim @pledges.count(pledge => pledge is not none) <= pledges_a_year
+  claim @current.persuaded() <= pledges_a_year
+  claim every year in @past { year.persuaded() <= pledges_a_year }
+  claim if @month == 0 { @current.honors(@pledges) }
+
+  // All the others have followed their best neighbors, in every year but the first.
+  claim every at in 1..@past.size { @past[at].follows(@past[at - 1], @chapter.valley()) }
+  claim if @past.last() is some(before) { @current.follows(before, @chapter.valley()) }
+
 pub fn Game.new(chapter: Chapter) -> Game {
-  shares = chapter.valley().weirs.map(weir => weir.first_share)
-  Game { chapter, current: Year.first(chapter), shares }
+  valley = chapter.valley()
+  pledges: Pledges = List.filled(valley.villages.size, none)
+  shares = valley.weirs.map(weir => weir.first_share)
+  Game { chapter, current: Year.first(chapter, pledges), shares, pledges }
 }
 
 pub fn Game.valley(self) -> read Valley { @chapter.valley() }
 
 pub fn Game.set_share(edit self, weir: Size, share: Share) { @shares[weir] = share }
+
+pub fn Game.pledges_left(self) -> Int {
+  pledges_a_year - @pledges.count(pledge => pledge is not none)
+}
+
+// Has a village promise a calendar, or releases it from its promise if that's none. Returns false
+// if too many others have promised already.
+pub fn Game.persuade(edit self, village: Size, calendar: Calendar?) -> Bool {
+  require village < @pledges.size
+
+  claim result
+    == (calendar is none or old @pledges[village] is not none or (old self).pledges_left() > 0)
+  claim if result { @pledges[village] == calendar } else { self == old self }
+  claim every other in 0..@pledges.size {
+    if other != village { @pledges[other] == (old @pledges)[other] }
+  }
+
+  // A year's calendars are fixed once it has begun.
+  claim if @month > 0 { @current == old @current }
+
+  if calendar is not none and @pledges[village] is none and @pledges_left() == 0 { return false }
+
+  @pledges[village] = calendar
+  if @month == 0 { @current = new_year(@chapter, @past, @pledges) }
+  true
+}
+
+fn new_year(chapter: Chapter, past: [Year], pledges: Pledges) -> Year {
+  before = past.last() else return Year.first(chapter, pledges)
+  before.following(chapter.valley(), pledges)
+}
 
 // Returns where the water goes in a month of this year, if the weirs stay as they are.
 pub fn Game.flow(self, month: Month) -> Flow {
@@ -32,15 +80,20 @@ pub fn Game.flow(self, month: Month) -> Flow {
 }
 
 pub fn Game.play_month(edit self) {
-  valley = @chapter.valley()
+  // No village changes its calendar during a year, and no pledge is forgotten before it's kept.
+  claim (if @month == 0 { @past.last() } else { @current }) is some(played)
+    and played.has_plans_of(old @current)
+  claim if old @month > 0 { @pledges == old @pledges }
+
   flow = @flow(@month)
-  @current.work(valley, @month, flow)
+  @current.work(@chapter.valley(), @month, flow)
+  if @month == 0 { @pledges = List.filled(@pledges.size, none) }
+
   if @month < 11 {
     @month += 1
-    return
+  } else {
+    @past.push(@current)
+    @current = new_year(@chapter, @past, @pledges)
+    @month = 0
   }
-
-  next = @current.following(valley)
-  @past.push(replace(edit @current, next))
-  @month = 0
 }

@@ -29,3 +29,38 @@ test "villages copy last year's calendars, and not each other's new ones" {
 
   expect game.current.farms.any(farm => farm.plan.reason is :copied(_))
 }
+
+fn Game.calendars(self) -> List<Calendar> { @current.farms.map(farm => farm.plan.calendar) }
+
+test "a pledge made in January is kept at once, and can be withdrawn" {
+  var game = Game.new(:petanu)
+  expect game.persuade(0, :nonstop) and game.calendars()[0] == :nonstop
+  expect game.persuade(0, none) and game == Game.new(:petanu)
+}
+
+test "a pledge made later waits for New Year, and binds the village for one year" {
+  var game = Game.new(:petanu)
+  game.play_month()
+  expect game.persuade(0, :nonstop) and game.calendars()[0] == :early
+  game.play_year()
+  expect game.calendars()[0] == :nonstop and game.pledges_left() == 2
+  game.play_year()
+  expect game.current.farms[0].plan.reason is not :persuaded and game.pledges_left() == 3
+}
+
+test "a fourth village can't be persuaded, but one of the three can change its promise" {
+  var game = Game.new(:petanu)
+  for village in 0..3 { expect game.persuade(village, :late) }
+  expect not game.persuade(3, :late)
+  expect game.persuade(2, :rains)
+  expect game.persuade(1, none) and game.persuade(3, :late)
+}
+
+test "a village that's released goes back to the neighbor that it would have copied" {
+  var game = Game.new(:petanu)
+  game.play_year()
+  left_alone = copy game
+  village = each(0..8)
+  expect game.persuade(village, :nonstop) and game.persuade(village, none)
+  expect game == left_alone
+}

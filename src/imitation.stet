@@ -15,7 +15,7 @@ pub type Reason =
 pub data Plan { calendar: Calendar, reason: Reason }
 
 // The rule, in the spec's words.
-pub spec fn follows_best_neighbor(plan: Plan, own: Example, neighbors: [Example]) -> Bool {
+pub fn follows_best_neighbor(plan: Plan, own: Example, neighbors: [Example]) -> Bool {
   match plan.reason {
     :copied(best) => neighbors.has(best)
       and plan.calendar == best.calendar

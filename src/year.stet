@@ -1,5 +1,5 @@
 // A year's farming in every village of a valley.
-import ./calendar { Month }
+import ./calendar { Calendar, Month }
 import ./chapter { Chapter }
 import ./crop { Conditions, Crop, full_crop }
 import ./imitation { Example, Plan }
@@ -12,10 +12,17 @@ pub data Farm { plan: Plan, pests: Pests, crop: Crop = Crop {} }
 // The farms are in the order of the valley's villages.
 pub data Year { farms: List<Farm> }
 
-pub fn Year.first(chapter: Chapter) -> Year {
+// The calendar that each village has promised to plant, if it has promised one.
+pub type Pledges = List<Calendar?>
+
+pub fn Year.first(chapter: Chapter, pledges: Pledges) -> Year {
+  claim result.honors(pledges)
+
+  villages = chapter.valley().villages
   Year {
-    farms: chapter.valley().villages.map(village => Farm {
-      plan: Plan { calendar: village.first_calendar, reason: :tradition },
+    farms: List.filled_by(villages.size, at => Farm {
+      plan: pledged(pledges, at)
+        else Plan { calendar: villages[at].first_calendar, reason: :tradition },
       pests: chapter.first_pests,
     }),
   }
@@ -36,8 +43,7 @@ pub fn Year.flow(self, valley: Valley, from_lake: Size, shares: [Share], month: 
 
 // Grows the rice on the water that reached it, and then lets the pests breed and spread.
 pub fn Year.work(edit self, valley: Valley, month: Month, flow: Flow) {
-  claim @farms.size == old @farms.size
-  claim every at, farm in @farms { farm.plan == (old @farms)[at].plan }
+  claim @has_plans_of(old self)
 
   habitats =
     @farms.map(farm => Habitat { pests: farm.pests, stage: farm.plan.calendar.stage(month) })
@@ -65,18 +71,46 @@ pub fn Year.neighbors_of(self, valley: Valley, village: Size) -> List<Example> {
   valley.villages[village].neighbors.map(other => @example(other))
 }
 
-// Returns the next year, as it begins if nobody is persuaded. Every village looks at this year's
-// harvests, so an example travels one neighbor a year.
-pub fn Year.following(self, valley: Valley) -> Year {
+// Returns the start of the next year. Every village looks at this year's harvests, so an example
+// travels one neighbor a year.
+pub fn Year.following(self, valley: Valley, pledges: Pledges) -> Year {
   claim result.farms.size == @farms.size
-  claim every at, farm in result.farms {
-    imitation.follows_best_neighbor(farm.plan, @example(at), @neighbors_of(valley, at))
-  }
+  claim result.follows(self, valley)
+  claim result.honors(pledges)
 
   Year {
     farms: List.filled_by(@farms.size, at => Farm {
-      plan: imitation.choose(@example(at), @neighbors_of(valley, at)),
+      plan: pledged(pledges, at) else imitation.choose(@example(at), @neighbors_of(valley, at)),
       pests: @farms[at].pests,
     }),
   }
+}
+
+fn pledged(pledges: Pledges, village: Size) -> Plan? {
+  Plan { calendar: try pledges[village], reason: :persuaded }
+}
+
+// Every village that wasn't persuaded followed its best neighbor of the year before.
+pub spec fn Year.follows(self, before: Year, valley: Valley) -> Bool {
+  every at, farm in @farms {
+    farm.plan.reason is :persuaded
+      or imitation.follows_best_neighbor(
+        farm.plan,
+        before.example(at),
+        before.neighbors_of(valley, at),
+      )
+  }
+}
+
+// The villages that were persuaded are those that gave a pledge, and each plants as it promised.
+pub spec fn Year.honors(self, pledges: Pledges) -> Bool {
+  every at, farm in @farms {
+    pledges[at] == if farm.plan.reason is :persuaded { farm.plan.calendar } else { none }
+  }
+}
+
+pub spec fn Year.persuaded(self) -> Int { @farms.count(farm => farm.plan.reason is :persuaded) }
+
+pub spec fn Year.has_plans_of(self, other: Year) -> Bool {
+  @farms.size == other.farms.size and every at, farm in @farms { farm.plan == other.farms[at].plan }
 }
