@@ -1,6 +1,6 @@
 // The campaign's valleys.
-import ./calendar { Month }
 import ./pests { Pests }
+import ./troubles { Troubles }
 import ./valley { Valley, village, weir }
 
 // `lake` is the water that the lake gives in an average month.
@@ -14,10 +14,12 @@ pub fn Chapter.valley(self) -> read Valley {
   }
 }
 
-// The rains last from November to April.
-const season_percent: [Size; 12] = [120, 120, 115, 105, 95, 85, 80, 80, 80, 85, 100, 115]
-
-pub fn Chapter.water_from_lake(self, month: Month) -> Size { @lake * season_percent[month] / 100 }
+// Years are counted from 0.
+pub table troubles(chapter: Chapter, year: Size) -> Troubles {
+  :petanu | 2 => Troubles { outbreak: "Pejeng" }
+  :petanu | 3 => Troubles { drought_percent: 15 }
+  _       | _ => Troubles {}
+}
 
 const petanu_valley = Valley.new(
   [

@@ -2,6 +2,7 @@
 import ./calendar { Calendar, Month }
 import ./chapter { Chapter }
 import ./river { Flow, Share }
+import ./troubles { Troubles }
 import ./valley { Valley }
 import ./year { Pledges, Year }
 
@@ -41,6 +42,8 @@ pub fn Game.new(chapter: Chapter) -> Game {
 
 pub fn Game.valley(self) -> read Valley { @chapter.valley() }
 
+pub fn Game.troubles(self) -> Troubles { chapter.troubles(@chapter, @past.size) }
+
 pub fn Game.set_share(edit self, weir: Size, share: Share) { @shares[weir] = share }
 
 pub fn Game.pledges_left(self) -> Int {
@@ -76,7 +79,7 @@ fn new_year(chapter: Chapter, past: [Year], pledges: Pledges) -> Year {
 
 // Returns where the water goes in a month of this year, if the weirs stay as they are.
 pub fn Game.flow(self, month: Month) -> Flow {
-  @current.flow(@valley(), @chapter.water_from_lake(month), @shares, month)
+  @current.flow(@valley(), @troubles().water_from_lake(@chapter.lake, month), @shares, month)
 }
 
 pub fn Game.play_month(edit self) {
@@ -85,8 +88,8 @@ pub fn Game.play_month(edit self) {
     and played.has_plans_of(old @current)
   claim if old @month > 0 { @pledges == old @pledges }
 
-  flow = @flow(@month)
-  @current.work(@chapter.valley(), @month, flow)
+  (troubles, flow) = (@troubles(), @flow(@month))
+  @current.work(@chapter.valley(), troubles, @month, flow)
   if @month == 0 { @pledges = List.filled(@pledges.size, none) }
 
   if @month < 11 {

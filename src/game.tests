@@ -64,3 +64,21 @@ test "a village that's released goes back to the neighbor that it would have cop
   expect game.persuade(village, :nonstop) and game.persuade(village, none)
   expect game == left_alone
 }
+
+test "an outbreak strikes its village in March" {
+  var game = Game.new(:petanu)
+  for _ in 0..25 { game.play_month() }
+  expect game.current.farms.all(farm => farm.pests < 1000)
+  game.play_month()
+  expect game.current.farms[game.valley().village_named("Pejeng")].pests == 1000
+}
+
+test "a drought lowers the river for just its year" {
+  var game = Game.new(:petanu), januaries = List<Size>()
+  for _ in 0..5 {
+    januaries.push(game.flow(0).gauges[0].arriving)
+    game.play_year()
+  }
+
+  expect januaries == [300, 300, 300, 255, 300]
+}

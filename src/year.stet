@@ -1,10 +1,11 @@
 // A year's farming in every village of a valley.
 import ./calendar { Calendar, Month }
 import ./chapter { Chapter }
-import ./crop { Conditions, Crop, full_crop }
+import ./crop { Conditions, Crop }
 import ./imitation { Example, Plan }
 import ./pests { Habitat, Pests }
 import ./river { Flow, Share, Stop }
+import ./troubles { Troubles, outbreak_month }
 import ./valley { Valley }
 
 pub data Farm { plan: Plan, pests: Pests, crop: Crop = Crop {} }
@@ -42,7 +43,7 @@ pub fn Year.flow(self, valley: Valley, from_lake: Size, shares: [Share], month: 
 }
 
 // Grows the rice on the water that reached it, and then lets the pests breed and spread.
-pub fn Year.work(edit self, valley: Valley, month: Month, flow: Flow) {
+pub fn Year.work(edit self, valley: Valley, troubles: Troubles, month: Month, flow: Flow) {
   claim @has_plans_of(old self)
 
   habitats =
@@ -52,13 +53,18 @@ pub fn Year.work(edit self, valley: Valley, month: Month, flow: Flow) {
     gauge = flow.gauges[village.site]
     farm.crop.grow(Conditions {
       stage: habitats[at].stage,
-      potential: full_crop,
+      potential: troubles.potential(farm.plan.calendar),
       water_needed: gauge.stop.need,
       water_taken: gauge.taken,
       pests: farm.pests,
     })
 
     farm.pests = pests.next_month(habitats[at], village.neighbors.map(other => habitats[other]))
+  }
+
+  // The pests arrive as the month before ends, so that the map shows them before they feed.
+  if month + 1 == outbreak_month and troubles.outbreak is some(name) {
+    @farms[valley.village_named(name)].pests = pests.plague
   }
 }
 
