@@ -2,6 +2,7 @@
 import ./pests { Pests }
 import ./troubles { Troubles }
 import ./valley { Valley, village, weir }
+import ./verdict { Goal }
 
 // `lake` is the water that the lake gives in an average month.
 pub table Chapter | title: Str | lake: Size | first_pests: Pests | years: Size {
@@ -11,6 +12,12 @@ pub table Chapter | title: Str | lake: Size | first_pests: Pests | years: Size {
 pub fn Chapter.valley(self) -> read Valley {
   match self {
     :petanu => petanu_valley
+  }
+}
+
+pub fn Chapter.goal(self) -> Goal {
+  match self {
+    :petanu => Goal { average: 165, poorest: 120, festivals: 4 }
   }
 }
 

@@ -4,6 +4,7 @@ import ./chapter { Chapter }
 import ./river { Flow, Share }
 import ./troubles { Troubles }
 import ./valley { Valley }
+import ./verdict { Verdict }
 import ./year { Pledges, Year }
 
 pub const pledges_a_year = 3
@@ -82,7 +83,27 @@ pub fn Game.flow(self, month: Month) -> Flow {
   @current.flow(@valley(), @troubles().water_from_lake(@chapter.lake, month), @shares, month)
 }
 
+pub fn Game.verdict(self, year: Size) -> Verdict {
+  Verdict.new(@past[year], @valley(), chapter.troubles(@chapter, year))
+}
+
+pub fn Game.had_festival(self, year: Size) -> Bool { @verdict(year).is_festival(@chapter.goal()) }
+
+pub fn Game.festivals(self) -> Size {
+  List.filled_by(@past.size, year => @had_festival(year)).count(had_one => had_one)
+}
+
+pub type Status = playing | won | lost
+
+// A valley is lost as soon as too few years are left to win it.
+pub fn Game.status(self) -> Status {
+  missing = @chapter.goal().festivals - @festivals()
+  if missing <= 0 { :won } else if missing > @chapter.years - @past.size { :lost } else { :playing }
+}
+
 pub fn Game.play_month(edit self) {
+  require @status() is :playing
+
   // No village changes its calendar during a year, and no pledge is forgotten before it's kept.
   claim (if @month == 0 { @past.last() } else { @current }) is some(played)
     and played.has_plans_of(old @current)

@@ -1,10 +1,8 @@
-fn Game.play_year(edit self) {
-  for _ in @month..12 { @play_month() }
-}
+import ./priest { finish_year, play_to_end, share_by_fields }
 
 test "twelve months make a year, in which every planted basket is accounted for" {
   var game = Game.new(:petanu)
-  game.play_year()
+  finish_year(edit game)
   expect game.past.size == 1 and game.month == 0
   for farm in game.past[0].farms {
     expect farm.crop.standing == 0
@@ -15,14 +13,14 @@ test "twelve months make a year, in which every planted basket is accounted for"
 test "closing a branch dries out the villages on it, and no others" {
   var game = Game.new(:petanu)
   game.set_share(0, 0)
-  game.play_year()
+  finish_year(edit game)
   dry = game.past[0].farms.map(farm => farm.crop.harvested == 0)
   expect dry == [true, false, true, false, false, true, false, false]
 }
 
 test "villages copy last year's calendars, and not each other's new ones" {
   var game = Game.new(:petanu)
-  game.play_year()
+  finish_year(edit game)
   for farm in game.current.farms {
     if farm.plan.reason is :copied(best) { expect best == game.past[0].example(best.village) }
   }
@@ -42,9 +40,9 @@ test "a pledge made later waits for New Year, and binds the village for one year
   var game = Game.new(:petanu)
   game.play_month()
   expect game.persuade(0, :nonstop) and game.calendars()[0] == :early
-  game.play_year()
+  finish_year(edit game)
   expect game.calendars()[0] == :nonstop and game.pledges_left() == 2
-  game.play_year()
+  finish_year(edit game)
   expect game.current.farms[0].plan.reason is not :persuaded and game.pledges_left() == 3
 }
 
@@ -58,15 +56,22 @@ test "a fourth village can't be persuaded, but one of the three can change its p
 
 test "a village that's released goes back to the neighbor that it would have copied" {
   var game = Game.new(:petanu)
-  game.play_year()
+  finish_year(edit game)
   left_alone = copy game
   village = each(0..8)
   expect game.persuade(village, :nonstop) and game.persuade(village, none)
   expect game == left_alone
 }
 
+// Does well enough in the first valley that the game goes on into its years of trouble.
+fn keep_in_step(edit game: Game) {
+  share_by_fields(edit game)
+  expect game.persuade(0, :middle) and game.persuade(4, :middle) and game.persuade(6, :middle)
+}
+
 test "an outbreak strikes its village in March" {
   var game = Game.new(:petanu)
+  keep_in_step(edit game)
   for _ in 0..25 { game.play_month() }
   expect game.current.farms.all(farm => farm.pests < 1000)
   game.play_month()
@@ -75,10 +80,24 @@ test "an outbreak strikes its village in March" {
 
 test "a drought lowers the river for just its year" {
   var game = Game.new(:petanu), januaries = List<Size>()
+  keep_in_step(edit game)
   for _ in 0..5 {
     januaries.push(game.flow(0).gauges[0].arriving)
-    game.play_year()
+    finish_year(edit game)
   }
 
   expect januaries == [300, 300, 300, 255, 300]
+}
+
+test "every valley can be won" {
+  var game = Game.new(each(Chapter.all))
+  play_to_end(edit game)
+  expect game.status() is :won
+}
+
+test "no valley is won by doing nothing, or by setting the weirs alone" {
+  var game = Game.new(each(Chapter.all))
+  if each(false, true) { share_by_fields(edit game) }
+  while game.status() is :playing { game.play_month() }
+  expect game.status() is :lost
 }

@@ -68,6 +68,10 @@ pub fn Year.work(edit self, valley: Valley, troubles: Troubles, month: Month, fl
   }
 }
 
+pub fn Year.planting(self, calendar: Calendar) -> Size {
+  @farms.count(farm => farm.plan.calendar == calendar)
+}
+
 pub fn Year.example(self, village: Size) -> Example {
   farm = @farms[village]
   Example { village, calendar: farm.plan.calendar, harvest: farm.crop.harvested }
