@@ -29,3 +29,11 @@ test "neighbors are next on the river, even past a weir, or joined by a footpath
 test "a branch waters every village below it" {
   expect Chapter.petanu.valley().villages_from(2) == [1, 3, 6, 4, 7]
 }
+
+test "every outbreak is at one of its valley's villages" {
+  chapter = each(Chapter.all)
+  for year in 0..chapter.years {
+    name = troubles(chapter, year).outbreak else continue
+    expect chapter.valley().villages.any(own => own.name == name)
+  }
+}

@@ -101,3 +101,15 @@ test "no valley is won by doing nothing, or by setting the weirs alone" {
   while game.status() is :playing { game.play_month() }
   expect game.status() is :lost
 }
+
+test "one good example travels through a valley" {
+  var guided = Game.new(:petanu), left_alone = Game.new(:petanu)
+  expect guided.persuade(guided.valley().village_named("Pujung"), :early)
+  for _ in 0..3 {
+    finish_year(edit guided)
+    finish_year(edit left_alone)
+  }
+
+  expect guided.past.map(year => year.planting(:early)) == [3, 4, 7]
+  expect left_alone.past[2].planting(:early) == 0
+}
