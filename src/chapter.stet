@@ -46,7 +46,7 @@ pub table troubles(chapter: Chapter, year: Size) -> Troubles {
 
 const petanu_valley = Valley.new(
   [
-    weir("Tirta Empul", (48, 0), 7, "Sebatu", "Kedisan"),
+    weir("Tirta Empul", (50, 0), 7, "Sebatu", "Kedisan"),
     village("Sebatu", (32, 0), 12, :early, "Pujung"),
     village("Kedisan", (65, 0), 10, :late, "Gunung Kawi"),
     village("Pujung", (23, 1), 10, :late, "Petulu"),

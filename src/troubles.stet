@@ -22,6 +22,8 @@ pub const levy_per_village = 15
 // The rains last from November to April.
 const season_percent: [Size; 12] = [120, 120, 115, 105, 95, 85, 80, 80, 80, 85, 100, 115]
 
+pub fn is_rainy(month: Month) -> Bool { season_percent[month] >= 100 }
+
 pub fn Troubles.water_from_lake(self, average: Size, month: Month) -> Size {
   average * season_percent[month] * (100 - @drought_percent) / 10_000
 }

@@ -1,0 +1,161 @@
+// Draws a valley: its terraces, the river that runs through them, and their names.
+import extra/tui { Frame, Style }
+import ./calendar { Calendar }
+import ./game { Game }
+import ./layout { Layout }
+import ./palette { Paint, black, white }
+import ./river { Flow }
+import ./scenery { Weather, ground }
+import ./troubles
+import ./valley { Site, Valley }
+
+pub fn draw(edit frame: Frame, game: Game) {
+  valley = game.valley()
+  layout = Layout.new(valley, frame.columns, frame.rows)
+  scenery.draw(edit frame, layout, weather(game))
+  draw_footpaths(edit frame, layout, valley)
+  for at, village in valley.villages {
+    paint = palette.stage_paint(game.current.farms[at].plan.calendar.stage(game.month))
+    draw_terraces(edit frame, layout, valley.sites[village.site], paint)
+  }
+
+  draw_river(edit frame, layout, valley, game.flow(game.month))
+  for site in valley.sites {
+    match site.place {
+      :village(at) => draw_name(edit frame, layout, site, game.current.farms[at].plan.calendar)
+      :weir(at) => draw_weir(edit frame, layout, site, game.shares[at])
+    }
+  }
+}
+
+fn weather(game: Game) -> Weather {
+  if game.troubles().drought_percent > 0 { return :parched }
+  if troubles.is_rainy(game.month) { :rainy } else { :clear }
+}
+
+fn draw_footpaths(edit frame: Frame, layout: Layout, valley: Valley) {
+  for (west, east) in valley.footpaths {
+    from = valley.sites[valley.villages[west].site].spot
+    to = valley.sites[valley.villages[east].site].spot
+    row = layout.top(from) + 1
+    path = "·".repeat(layout.column(to) - layout.column(from))
+    frame.put(layout.column(from), row, path, white.on(ground(layout, row)))
+  }
+}
+
+// The terraces widen as they step down the slope, and every other one is in shadow.
+fn draw_terraces(edit frame: Frame, layout: Layout, site: Site, paint: Paint) {
+  steps = layout.village_rows - 1
+  for step in 0..steps {
+    reach = max(layout.reach - (steps - 1 - step), layout.reach / 2)
+    shaded = Paint { ..paint, ground: paint.ground.toward(black, 14 * (step % 2)) }
+    row = layout.top(site.spot) + 1 + step
+    frame.put(
+      layout.column(site.spot) - reach,
+      row,
+      paint.mark.repeat(2 * reach + 1),
+      shaded.style(),
+    )
+  }
+}
+
+// The strokes of a stream. Its corners are named by the two ways that they lead.
+table Stream | down: Str | across: Str | up_west: Str | up_east: Str | down_west: Str
+    | down_east: Str {
+  strong | "┃" | "━" | "┛" | "┗" | "┓" | "┏"
+  weak   | "│" | "─" | "╯" | "╰" | "╮" | "╭"
+  dry    | "┊" | "┈" | "╯" | "╰" | "╮" | "╭"
+}
+
+// About what two villages need to flood their fields.
+const strong_flow = 80
+
+fn stream(water: Size) -> Stream {
+  if water == 0 { :dry } else if water < strong_flow { :weak } else { :strong }
+}
+
+fn draw_river(edit frame: Frame, layout: Layout, valley: Valley, flow: Flow) {
+  first = valley.sites[0].spot
+  outflow = stream(flow.gauges[0].arriving)
+  draw_fall(
+    edit frame,
+    layout,
+    layout.column(first),
+    layout.summit_rows,
+    layout.crossing(first),
+    outflow,
+  )
+
+  for at, site in valley.sites {
+    gauge = flow.gauges[at]
+    column = layout.column(site.spot)
+    match site.place {
+      :village(_) => {
+        start = (column, layout.top(site.spot) + 1)
+        draw_branch(edit frame, layout, start, valley.sites.get(site.west), gauge.to_west)
+      }
+      :weir(_) => {
+        start = (column, layout.crossing(site.spot))
+        draw_branch(edit frame, layout, start, valley.sites.get(site.west), gauge.to_west)
+        draw_branch(edit frame, layout, start, valley.sites.get(site.east), gauge.to_east)
+      }
+    }
+  }
+}
+
+// Draws the water that runs from a cell to the next site, or to the sea if there's none.
+fn draw_branch(
+  edit frame: Frame,
+  layout: Layout,
+  start: (Int, Int),
+  next: read Site?,
+  water: Size,
+) {
+  strokes = stream(water)
+  site = next else return draw_fall(edit frame, layout, start.0, start.1, layout.sea_row(), strokes)
+  (column, row) = (layout.column(site.spot), layout.crossing(site.spot))
+  draw_fall(edit frame, layout, start.0, start.1, row + 1, strokes)
+
+  if column != start.0 {
+    bend = strokes.across.repeat((column - start.0).abs() - 1)
+    line = if column < start.0 {
+      "{strokes.down_east}{bend}{strokes.up_west}"
+    } else {
+      "{strokes.up_east}{bend}{strokes.down_west}"
+    }
+
+    frame.put(min(column, start.0), row, line, stream_style(layout, row, strokes))
+  }
+
+  if site.place is :village(_) {
+    draw_fall(edit frame, layout, column, row + 1, layout.top(site.spot), strokes)
+  }
+}
+
+fn draw_fall(edit frame: Frame, layout: Layout, column: Int, top: Int, end: Int, strokes: Stream) {
+  for row in top..end {
+    frame.put(column, row, strokes.down, stream_style(layout, row, strokes))
+  }
+}
+
+fn stream_style(layout: Layout, row: Int, strokes: Stream) -> Style {
+  (if strokes is :dry { palette.dust } else { palette.water }).on(ground(layout, row))
+}
+
+fn draw_name(edit frame: Frame, layout: Layout, site: Site, calendar: Calendar) {
+  row = layout.top(site.spot)
+  column = layout.column(site.spot) - (site.name.size + 2) / 2
+  frame.put(column, row, "{site.name} ", white.on(ground(layout, row)))
+  frame.append(palette.letter(calendar), palette.calendar_style(calendar))
+}
+
+fn draw_weir(edit frame: Frame, layout: Layout, site: Site, share: river.Share) {
+  row = layout.crossing(site.spot)
+  west = "{share}"
+  frame.put(
+    layout.column(site.spot) - west.size,
+    row,
+    "{west}▲{10 - share}",
+    palette.gold.on(ground(layout, row)),
+  )
+}

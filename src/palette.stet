@@ -1,0 +1,64 @@
+// The game's colors and marks. Everything that has a color has a mark too, for plain terminals.
+import extra/tui { Color, Run, Style }
+import ./calendar { Calendar, Stage }
+
+pub data Rgb { red: Int, green: Int, blue: Int }
+
+pub fn rgb(red: Int, green: Int, blue: Int) -> Rgb { Rgb { red, green, blue } }
+
+// Returns the color that's this percentage of the way to another.
+pub fn Rgb.toward(self, other: Rgb, percent: Int) -> Rgb {
+  share = percent.clamp(0, 100)
+  Rgb {
+    red: @red + (other.red - @red) * share / 100,
+    green: @green + (other.green - @green) * share / 100,
+    blue: @blue + (other.blue - @blue) * share / 100,
+  }
+}
+
+pub fn Rgb.color(self) -> Color { :rgb(u8(@red), u8(@green), u8(@blue)) }
+
+pub fn Rgb.on(self, background: Rgb) -> Style {
+  Style { color: @color(), background: background.color() }
+}
+
+pub const black = rgb(0, 0, 0)
+pub const white = rgb(250, 246, 232)
+pub const water = rgb(110, 200, 255)
+pub const dust = rgb(150, 120, 85)
+pub const gold = rgb(255, 208, 80)
+pub const alarm = rgb(190, 40, 35)
+
+// Text outside the map uses the terminal's own colors, so that it suits a light theme too.
+pub const plain = Style {}
+pub const strong = Style { bold: true }
+pub const faint = Style { dim: true }
+pub const good = Style { color: :green, bold: true }
+pub const bad = Style { color: :red, bold: true }
+
+pub fn run(text: Str, style: Style = plain) -> Run { Run { text, style } }
+
+// How a patch of terraces is painted.
+pub data Paint { mark: Text, ground: Rgb }
+
+pub fn Paint.style(self) -> Style { @ground.toward(black, 45).on(@ground) }
+
+pub table stage_paint(stage: Stage) -> Paint {
+  :flooded => Paint { mark: "≈", ground: rgb(105, 175, 220) }
+  :green   => Paint { mark: ",", ground: rgb(125, 205, 95) }
+  :heading => Paint { mark: "\"", ground: rgb(170, 195, 60) }
+  :ripe    => Paint { mark: "¥", ground: rgb(240, 195, 65) }
+  :fallow  => Paint { mark: ".", ground: rgb(140, 105, 72) }
+}
+
+pub table calendar_color(calendar: Calendar) -> Rgb {
+  :early   => rgb(130, 215, 150)
+  :middle  => rgb(245, 205, 100)
+  :late    => rgb(200, 160, 240)
+  :rains   => rgb(120, 195, 245)
+  :nonstop => rgb(250, 125, 110)
+}
+
+pub fn letter(calendar: Calendar) -> Text { calendar.title[..1] }
+
+pub fn calendar_style(calendar: Calendar) -> Style { black.on(calendar_color(calendar)) }
