@@ -1,10 +1,54 @@
 // The state of the interface, and what the player can do to it.
 import ./game { Game }
+import ./river { Share }
+import ./valley { Site }
 
-pub data App { game: Game }
+pub data App {
+  game: Game,
+  // One of the valley's sites.
+  selected: Size = 0,
+}
+
+pub table Direction | east: Int | south: Int {
+  left              | -1        | 0
+  right             | 1         | 0
+  up                | 0         | -1
+  down              | 0         | 1
+}
 
 pub fn App.new(take game: Game) -> App { App { game } }
 
 pub fn App.next_month(edit self) {
   if @game.status() is :playing { @game.play_month() }
+}
+
+// Selects the nearest site that lies in this direction, and prefers one that's straight ahead.
+pub fn App.move(edit self, direction: Direction) {
+  sites = @game.valley().sites
+  from = sites[@selected]
+  var nearest: (Int, Size)? = none
+  for at, site in sites {
+    (east, south) = (site.spot.across - from.spot.across, depth(site) - depth(from))
+    ahead = east * direction.east + south * direction.south
+    aside = (east * direction.south + south * direction.east).abs()
+    distance = ahead + aside * if direction.south == 0 { 4 } else { 1 }
+    if ahead > 0 and (nearest is not some((least, _)) or distance < least) {
+      nearest = (distance, at)
+    }
+  }
+
+  if nearest is some((_, at)) { @selected = at }
+}
+
+// How far down the mountain a site is, in about the same units as `across`.
+fn depth(site: Site) -> Int {
+  30 * site.spot.tier + if site.place is :weir(_) { 0 } else { 15 }
+}
+
+pub fn App.select_next(edit self) { @selected = (@selected + 1) % @game.valley().sites.size }
+
+// Sends this many more tenths of the selected weir's water west, unless a branch is already closed.
+pub fn App.turn_weir(edit self, tenths: Int) {
+  :weir(at) = @game.valley().sites[@selected].place else return
+  if Share.of(@game.shares[at] + tenths) is some(share) { @game.set_share(at, share) }
 }

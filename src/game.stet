@@ -43,6 +43,11 @@ pub fn Game.new(chapter: Chapter) -> Game {
 
 pub fn Game.valley(self) -> read Valley { @chapter.valley() }
 
+// Years are counted from 0, and the last is the current one.
+pub fn Game.year(self, year: Size) -> read Year {
+  if year == @past.size { @current } else { @past[year] }
+}
+
 pub fn Game.troubles(self) -> Troubles { chapter.troubles(@chapter, @past.size) }
 
 pub fn Game.set_share(edit self, weir: Size, share: Share) { @shares[weir] = share }

@@ -4,12 +4,12 @@ import ./calendar { Calendar }
 import ./game { Game }
 import ./layout { Layout }
 import ./palette { Paint, black, white }
-import ./river { Flow }
+import ./river { Flow, Share }
 import ./scenery { Weather, ground }
 import ./troubles
 import ./valley { Site, Valley }
 
-pub fn draw(edit frame: Frame, game: Game) {
+pub fn draw(edit frame: Frame, game: Game, selected: Size) {
   valley = game.valley()
   layout = Layout.new(valley, frame.columns, frame.rows)
   scenery.draw(edit frame, layout, weather(game))
@@ -20,10 +20,12 @@ pub fn draw(edit frame: Frame, game: Game) {
   }
 
   draw_river(edit frame, layout, valley, game.flow(game.month))
-  for site in valley.sites {
+  for position, site in valley.sites {
+    style = label_style(layout, valley, position, selected)
     match site.place {
-      :village(at) => draw_name(edit frame, layout, site, game.current.farms[at].plan.calendar)
-      :weir(at) => draw_weir(edit frame, layout, site, game.shares[at])
+      :village(at) =>
+        draw_name(edit frame, layout, site, game.current.farms[at].plan.calendar, style)
+      :weir(at) => draw_weir(edit frame, layout, site, game.shares[at], style)
     }
   }
 }
@@ -142,20 +144,30 @@ fn stream_style(layout: Layout, row: Int, strokes: Stream) -> Style {
   (if strokes is :dry { palette.dust } else { palette.water }).on(ground(layout, row))
 }
 
-fn draw_name(edit frame: Frame, layout: Layout, site: Site, calendar: Calendar) {
-  row = layout.top(site.spot)
-  column = layout.column(site.spot) - (site.name.size + 2) / 2
-  frame.put(column, row, "{site.name} ", white.on(ground(layout, row)))
-  frame.append(palette.letter(calendar), palette.calendar_style(calendar))
+// The selected site stands out, and the neighbors of a selected village are underlined.
+fn label_style(layout: Layout, valley: Valley, position: Size, selected: Size) -> Style {
+  site = valley.sites[position]
+  is_neighbor = valley.sites[selected].place is :village(own)
+    and site.place is :village(other)
+    and valley.villages[own].neighbors.has(other)
+  color = if is_neighbor or site.place is :weir(_) { palette.gold } else { white }
+  Style {
+    ..color.on(ground(layout, layout.top(site.spot))),
+    bold: position == selected,
+    reverse: position == selected,
+    underline: is_neighbor,
+  }
 }
 
-fn draw_weir(edit frame: Frame, layout: Layout, site: Site, share: river.Share) {
-  row = layout.crossing(site.spot)
+fn draw_name(edit frame: Frame, layout: Layout, site: Site, calendar: Calendar, style: Style) {
+  (column, row) = (layout.column(site.spot) - (site.name.size + 2) / 2, layout.top(site.spot))
+  frame.put(column, row, site.name, style)
+  frame.append(" ", white.on(ground(layout, row)))
+  frame.put_row(column + site.name.size + 1, row, [palette.badge(calendar)])
+}
+
+fn draw_weir(edit frame: Frame, layout: Layout, site: Site, share: Share, style: Style) {
   west = "{share}"
-  frame.put(
-    layout.column(site.spot) - west.size,
-    row,
-    "{west}▲{10 - share}",
-    palette.gold.on(ground(layout, row)),
-  )
+  column = layout.column(site.spot) - west.size
+  frame.put(column, layout.crossing(site.spot), "{west}▲{10 - share}", style)
 }

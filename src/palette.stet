@@ -61,4 +61,6 @@ pub table calendar_color(calendar: Calendar) -> Rgb {
 
 pub fn letter(calendar: Calendar) -> Text { calendar.title[..1] }
 
-pub fn calendar_style(calendar: Calendar) -> Style { black.on(calendar_color(calendar)) }
+pub fn badge(calendar: Calendar) -> Run {
+  run(letter(calendar), black.on(calendar_color(calendar)))
+}

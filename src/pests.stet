@@ -3,6 +3,7 @@ import ./calendar { Stage }
 
 // A few always survive in the hedges.
 pub const fewest = 10
+pub const serious = 200
 pub const plague = 1000
 
 pub type Pests = Int where fewest <= it <= plague

@@ -33,3 +33,60 @@ test "a screen of any size can be drawn" {
   var app = playing(each(Chapter.all))
   expect press(edit app, " ", (each(0, 1, 9, 31, 45), each(0, 1, 5, 12))) succeeds
 }
+
+// Returns the panel's words, with its line breaks as spaces.
+fn panel_words(screen: Str) -> Text {
+  rows = screen.lines()
+    .map(row => row.char_list().last_items(max(row.char_count() - 51, 0)).map(c => "{c}").join(""))
+  rows.join(" ").words().list().join(" ")
+}
+
+test "the arrows reach every village and weir" {
+  var app = playing(each(Chapter.all)), reached: List<Size> = [0], next = 0
+  while next < reached.size {
+    for direction in Direction.all {
+      app.selected = reached[next]
+      app.move(direction)
+      reached.push_unique(app.selected)
+    }
+
+    next += 1
+  }
+
+  expect reached.size == app.game.valley().sites.size
+}
+
+test "a weir turns a tenth at a time, as far as closing a branch" {
+  expect screen_after("").contains("7▲3") and screen_after(">").contains("6▲4")
+  expect screen_after("<<<<<").contains("10▲0") and screen_after(">>>>>>>>>").contains("0▲10")
+  expect panel_words(screen_after("")).contains("Jan 210/48 !90/136")
+  expect panel_words(screen_after(">>>>>")).contains("Jan 60/48 240/136")
+}
+
+test "water that's sent one way is missing the other way" {
+  expect screen_after("\t").contains("Sebatu  12 fields, flooded")
+  expect screen_after("\t").contains("Water 48 of 48")
+  expect screen_after(">>>>>>\t").contains("Water 30 of 48")
+}
+
+test "every village says whom it copied, with the harvests that it compared" {
+  var app = playing(each(Chapter.all))
+  _ = press(edit app, " ".repeat(12))
+  villages = copy app.game.valley().villages
+  harvests = app.game.past[0].farms.map(farm => farm.crop.harvested)
+  for at, village in villages {
+    app.selected = village.site
+    shown = panel_words(press(edit app, ""))
+    best = village.neighbors.map(other => harvests[other]).max() else 0
+    if best > harvests[at] {
+      expect village.neighbors.any(
+        other => harvests[other] == best
+          and shown.contains(
+            "{villages[other].name}, its best neighbor: {best} a field to its own {harvests[at]}."
+          )
+      )
+    } else {
+      expect shown.contains("no neighbor beat its {harvests[at]} a field.")
+    }
+  }
+}
