@@ -1,5 +1,6 @@
 // The state of the interface, and what the player can do to it.
-import ./game { Game }
+import ./calendar { Calendar }
+import ./game { Game, pledges_a_year }
 import ./river { Share }
 import ./valley { Site }
 
@@ -7,7 +8,12 @@ pub data App {
   game: Game,
   // One of the valley's sites.
   selected: Size = 0,
+  page: Page = :map,
+  // The answer to the last key, if it needs one.
+  notice: Text = "",
 }
+
+pub type Page = map | persuasion(village: Size)
 
 pub table Direction | east: Int | south: Int {
   left              | -1        | 0
@@ -49,6 +55,35 @@ pub fn App.select_next(edit self) { @selected = (@selected + 1) % @game.valley()
 
 // Sends this many more tenths of the selected weir's water west, unless a branch is already closed.
 pub fn App.turn_weir(edit self, tenths: Int) {
-  :weir(at) = @game.valley().sites[@selected].place else return
+  :weir(at) = @game.valley().sites[@selected].place else {
+    @notice = "Choose a weir ▲ first, with the arrows."
+    return
+  }
+
   if Share.of(@game.shares[at] + tenths) is some(share) { @game.set_share(at, share) }
+}
+
+pub fn App.begin_persuading(edit self) {
+  :village(at) = @game.valley().sites[@selected].place else {
+    @notice = "Choose a village first, with the arrows."
+    return
+  }
+
+  if @game.status() is not :playing or @game.pledge_year() == @game.chapter.years {
+    @notice = "There's no year left to plan."
+  } else {
+    @page = :persuasion(at)
+  }
+}
+
+pub fn App.persuade(edit self, village: Size, calendar: Calendar?) {
+  @page = :map
+  name = @game.valley().villages[village].name
+  @notice = if not @game.persuade(village, calendar) {
+    "Only {pledges_a_year} villages a year will listen. To free one marked ★, press p and 0 there."
+  } else if calendar is some(promised) {
+    "{name} will plant {promised.title} in year {@game.pledge_year() + 1}."
+  } else {
+    "{name} is left to itself."
+  }
 }

@@ -52,6 +52,11 @@ pub fn Game.troubles(self) -> Troubles { chapter.troubles(@chapter, @past.size) 
 
 pub fn Game.set_share(edit self, weir: Size, share: Share) { @shares[weir] = share }
 
+// The year for which pledges are being taken.
+pub fn Game.pledge_year(self) -> Size {
+  if @month == 0 { @past.size } else { @past.size + 1 }
+}
+
 pub fn Game.pledges_left(self) -> Int {
   pledges_a_year - @pledges.count(pledge => pledge is not none)
 }

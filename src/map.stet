@@ -23,8 +23,10 @@ pub fn draw(edit frame: Frame, game: Game, selected: Size) {
   for position, site in valley.sites {
     style = label_style(layout, valley, position, selected)
     match site.place {
-      :village(at) =>
+      :village(at) => {
         draw_name(edit frame, layout, site, game.current.farms[at].plan.calendar, style)
+        if game.pledges[at] is some(promised) { draw_pledge(edit frame, layout, site, promised) }
+      }
       :weir(at) => draw_weir(edit frame, layout, site, game.shares[at], style)
     }
   }
@@ -164,6 +166,11 @@ fn draw_name(edit frame: Frame, layout: Layout, site: Site, calendar: Calendar, 
   frame.put(column, row, site.name, style)
   frame.append(" ", white.on(ground(layout, row)))
   frame.put_row(column + site.name.size + 1, row, [palette.badge(calendar)])
+}
+
+fn draw_pledge(edit frame: Frame, layout: Layout, site: Site, promised: Calendar) {
+  badge = palette.badge(promised)
+  frame.put(layout.column(site.spot) + 2, layout.top(site.spot) + 1, "★{badge.text}", badge.style)
 }
 
 fn draw_weir(edit frame: Frame, layout: Layout, site: Site, share: Share, style: Style) {

@@ -56,6 +56,10 @@ fn show_village(game: Game, at: Size) {
   ui.label("Lost {farm.crop.lost_to_thirst} thirst, {farm.crop.lost_to_pests} pests")
   ui.label("")
   ui.text(words.why(game, game.past.size, at))
+  if game.month > 0 and game.pledges[at] is some(promised) {
+    ui.label("★ Pledged {promised.title} next year")
+  }
+
   ui.label("")
 
   last_year = if game.past.is_empty() { "" } else { "  last" }

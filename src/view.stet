@@ -1,34 +1,86 @@
 // What the screen shows, and what each key does.
 import extra/term_ui as ui
 import ./app { App, Direction }
-import ./calendar { month_names }
-import ./game { Game }
+import ./calendar { Calendar, month_names }
+import ./game { Game, pledges_a_year }
 import ./map
-import ./palette { run, strong }
-import ./panel
+import ./palette { faint, run, strong }
+import ./panel { line }
+import ./persuasion
 
 const panel_columns = 29
 
 // This runs again after every key or timer, so the state changes only inside a handler.
 pub fn show(edit app: App) {
+  ui.intercept_keys(_ => {
+    app.notice.clear()
+    false
+  })
+
+  match app.page {
+    :map => {
+      show_valley(app)
+      handle_map_keys(edit app)
+    }
+    :persuasion(village) => {
+      show_valley(app)
+      show_persuasion(edit app, village)
+    }
+  }
+
+  if is_typed('q') { ui.quit() }
+}
+
+fn show_valley(app: App) {
   show_heading(app.game)
   ui.row(height: :fill, gap: 1, () => {
     ui.canvas((edit frame) => map.draw(edit frame, app.game, app.selected))
     ui.column(width: :fixed(panel_columns), () => panel.show(app.game, app.selected))
   })
 
+  ui.label(app.notice, style: strong)
+  show_keys([
+    ("←↑↓→", "pick"),
+    ("<>", "weir"),
+    ("p", "persuade"),
+    ("space", "month"),
+    ("q", "quit"),
+  ])
+}
+
+fn show_heading(game: Game) {
+  line([
+    run("{game.chapter.title} valley", strong),
+    run("  {month_names[game.month]}, year {game.past.size + 1} of {game.chapter.years}"),
+    run("  Persuasions ", faint),
+    run("★".repeat(game.pledges_left()) + "☆".repeat(pledges_a_year - game.pledges_left())),
+  ])
+}
+
+fn show_keys(keys: [(Str, Str)]) {
+  line(keys.flat_map(((key, action)) => [run(key, strong), run(" {action}  ", faint)]))
+}
+
+fn handle_map_keys(edit app: App) {
   if arrow() is some(direction) { app.move(direction) }
   if ui.is_pressed(:tab) { app.select_next() }
   if is_typed('<') or is_typed(',') { app.turn_weir(1) }
   if is_typed('>') or is_typed('.') { app.turn_weir(-1) }
-  if ui.is_pressed(:char(' '), help: "month") { app.next_month() }
-  if ui.is_pressed(:char('q'), help: "quit") { ui.quit() }
-  ui.key_help()
+  if is_typed('p') { app.begin_persuading() }
+  if is_typed(' ') { app.next_month() }
 }
 
-fn show_heading(game: Game) {
-  date = "{month_names[game.month]}, year {game.past.size + 1} of {game.chapter.years}"
-  ui.styled_text([run("{game.chapter.title} valley", strong), run("  {date}")], wraps: false)
+fn show_persuasion(edit app: App, village: Size) {
+  title = "Persuade {app.game.valley().villages[village].name}"
+  ui.dialog("persuasion", title, width: :fixed(54), () => {
+    persuasion.show(app.game, village)
+    for at, calendar in Calendar.all {
+      if is_typed(Char(u8('1' + at))) { app.persuade(village, calendar) }
+    }
+
+    if is_typed('0') { app.persuade(village, none) }
+    if ui.is_pressed(:escape) or is_typed('p') or is_typed('q') { app.page = :map }
+  })
 }
 
 fn is_typed(key: Char) -> Bool { ui.is_pressed(:char(key)) }

@@ -90,3 +90,28 @@ test "every village says whom it copied, with the harvests that it compared" {
     }
   }
 }
+
+test "p offers the calendars, and a digit takes the village's pledge" {
+  expect screen_after("\tp").contains("Persuade Sebatu")
+  screen = screen_after("\tp3")
+  expect screen.contains("Sebatu L") and screen.contains("★L") and screen.contains("★★☆")
+  expect screen.contains("Sebatu will plant Late in year 1.")
+  expect screen_after("\tp3p0").contains("Sebatu E") and screen_after("\tp3p0").contains("★★★")
+  expect screen_after("\tp\x1b") == screen_after("\t")
+}
+
+test "a pledge after January is for the next year" {
+  screen = screen_after(" \tp3")
+  expect screen.contains("Sebatu E") and screen.contains("Pledged Late next year")
+}
+
+test "a fourth village refuses, and the notice goes at the next key" {
+  four = "\tp5\tp5\tp5\t\tp5"
+  expect screen_after(four).contains("Only 3 villages") and screen_after(four).contains("Manuaba M")
+  expect not screen_after("{four}\t").contains("Only 3 villages")
+}
+
+test "a key for the wrong kind of place says what to choose" {
+  expect screen_after("p").contains("Choose a village")
+  expect screen_after("\t<").contains("Choose a weir")
+}
