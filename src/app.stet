@@ -1,6 +1,7 @@
 // The state of the interface, and what the player can do to it.
 import ./calendar { Calendar }
 import ./game { Game, pledges_a_year }
+import ./layers { Layer, Lens }
 import ./river { Share }
 import ./valley { Site }
 
@@ -8,6 +9,7 @@ pub data App {
   game: Game,
   // One of the valley's sites.
   selected: Size = 0,
+  lens: Lens = Lens {},
   page: Page = :map,
   // The answer to the last key, if it needs one.
   notice: Text = "",
@@ -25,6 +27,7 @@ pub table Direction | east: Int | south: Int {
 pub fn App.new(take game: Game) -> App { App { game } }
 
 pub fn App.next_month(edit self) {
+  @look_at(@game.past.size)
   if @game.status() is :playing { @game.play_month() }
 }
 
@@ -60,6 +63,7 @@ pub fn App.turn_weir(edit self, tenths: Int) {
     return
   }
 
+  @look_at(@game.past.size)
   if Share.of(@game.shares[at] + tenths) is some(share) { @game.set_share(at, share) }
 }
 
@@ -72,6 +76,7 @@ pub fn App.begin_persuading(edit self) {
   if @game.status() is not :playing or @game.pledge_year() == @game.chapter.years {
     @notice = "There's no year left to plan."
   } else {
+    @look_at(@game.past.size)
     @page = :persuasion(at)
   }
 }
@@ -87,3 +92,23 @@ pub fn App.persuade(edit self, village: Size, calendar: Calendar?) {
     "{name} is left to itself."
   }
 }
+
+// A past year has no map of the fields, since they changed every month.
+pub fn App.next_layer(edit self) {
+  next = Layer.all[(Int(@lens.layer) + 1) % Layer.all.size]
+  @lens.layer = if next is :fields and @lens.past_year is not none { :water } else { next }
+}
+
+// Turns the map to a past year or the current one. Any other year is ignored.
+pub fn App.look_at(edit self, year: Int) {
+  if 0 <= year < @game.past.size {
+    @lens = Lens {
+      layer: if @lens.layer is :fields { :harvest } else { @lens.layer },
+      past_year: year,
+    }
+  } else if year == @game.past.size and @lens.past_year is not none {
+    @lens = Lens {}
+  }
+}
+
+pub fn App.shown_year(self) -> Size { @lens.past_year else @game.past.size }

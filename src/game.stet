@@ -48,7 +48,13 @@ pub fn Game.year(self, year: Size) -> read Year {
   if year == @past.size { @current } else { @past[year] }
 }
 
-pub fn Game.troubles(self) -> Troubles { chapter.troubles(@chapter, @past.size) }
+// Returns the neighbor whom a village copied, if that changed its calendar for this year.
+pub fn Game.switched_to_copy(self, year: Size, village: Size) -> Size? {
+  :copied(best) = @year(year).farms[village].plan.reason else return none
+  if best.calendar == @past[year - 1].farms[village].plan.calendar { none } else { best.village }
+}
+
+pub fn Game.troubles(self, year: Size) -> Troubles { chapter.troubles(@chapter, year) }
 
 pub fn Game.set_share(edit self, weir: Size, share: Share) { @shares[weir] = share }
 
@@ -90,11 +96,16 @@ fn new_year(chapter: Chapter, past: [Year], pledges: Pledges) -> Year {
 
 // Returns where the water goes in a month of this year, if the weirs stay as they are.
 pub fn Game.flow(self, month: Month) -> Flow {
-  @current.flow(@valley(), @troubles().water_from_lake(@chapter.lake, month), @shares, month)
+  @current.flow(
+    @valley(),
+    @troubles(@past.size).water_from_lake(@chapter.lake, month),
+    @shares,
+    month,
+  )
 }
 
 pub fn Game.verdict(self, year: Size) -> Verdict {
-  Verdict.new(@past[year], @valley(), chapter.troubles(@chapter, year))
+  Verdict.new(@past[year], @valley(), @troubles(year))
 }
 
 pub fn Game.had_festival(self, year: Size) -> Bool { @verdict(year).is_festival(@chapter.goal()) }
@@ -119,7 +130,7 @@ pub fn Game.play_month(edit self) {
     and played.has_plans_of(old @current)
   claim if old @month > 0 { @pledges == old @pledges }
 
-  (troubles, flow) = (@troubles(), @flow(@month))
+  (troubles, flow) = (@troubles(@past.size), @flow(@month))
   @current.work(@chapter.valley(), troubles, @month, flow)
   if @month == 0 { @pledges = List.filled(@pledges.size, none) }
 

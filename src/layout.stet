@@ -40,6 +40,6 @@ pub fn Layout.top(self, spot: Spot) -> Int {
 // The row on which the river crosses the slope to reach this tier, and where its weirs are.
 pub fn Layout.crossing(self, spot: Spot) -> Int { @top(spot) - 1 - (@gap_rows - 1) / 2 }
 
-pub fn Layout.lake_row(self) -> Int { @summit_rows - 1 }
+pub fn Layout.lake_row(self) -> Int { min(@summit_rows - 1, @summit_rows / 3 + 1) }
 
 pub fn Layout.sea_row(self) -> Int { @rows - 1 }

@@ -1,7 +1,8 @@
 // Draws a valley: its terraces, the river that runs through them, and their names.
-import extra/tui { Frame, Style }
+import extra/tui { Frame, Run, Style }
 import ./calendar { Calendar }
 import ./game { Game }
+import ./layers { Lens }
 import ./layout { Layout }
 import ./palette { Paint, black, white }
 import ./river { Flow, Share }
@@ -9,32 +10,44 @@ import ./scenery { Weather, ground }
 import ./troubles
 import ./valley { Site, Valley }
 
-pub fn draw(edit frame: Frame, game: Game, selected: Size) {
+pub fn draw(edit frame: Frame, game: Game, lens: Lens, selected: Size) {
   valley = game.valley()
   layout = Layout.new(valley, frame.columns, frame.rows)
-  scenery.draw(edit frame, layout, weather(game))
+  flow = game.flow(game.month)
+  year = lens.past_year else game.past.size
+  is_current = lens.past_year is none
+  tiles = List.filled_by(
+    valley.villages.size,
+    at => layers.tile(game, lens, at, flow.gauges[valley.villages[at].site]),
+  )
+
+  scenery.draw(edit frame, layout, weather(game, lens))
   draw_footpaths(edit frame, layout, valley)
   for at, village in valley.villages {
-    paint = palette.stage_paint(game.current.farms[at].plan.calendar.stage(game.month))
-    draw_terraces(edit frame, layout, valley.sites[village.site], paint)
+    draw_terraces(edit frame, layout, valley.sites[village.site], tiles[at].paint)
   }
 
-  draw_river(edit frame, layout, valley, game.flow(game.month))
+  // A past year has no one flow or setting of the weirs, so its map shows just the river's course.
+  draw_river(edit frame, layout, valley, if is_current { flow } else { none })
   for position, site in valley.sites {
     style = label_style(layout, valley, position, selected)
     match site.place {
       :village(at) => {
-        draw_name(edit frame, layout, site, game.current.farms[at].plan.calendar, style)
-        if game.pledges[at] is some(promised) { draw_pledge(edit frame, layout, site, promised) }
+        draw_name(edit frame, layout, site, game.year(year).farms[at].plan.calendar, style)
+        draw_note(edit frame, layout, site, tiles[at].note)
+        if is_current and game.pledges[at] is some(promised) {
+          draw_pledge(edit frame, layout, site, promised)
+        }
       }
-      :weir(at) => draw_weir(edit frame, layout, site, game.shares[at], style)
+      :weir(at) =>
+        draw_weir(edit frame, layout, site, if is_current { game.shares[at] } else { none }, style)
     }
   }
 }
 
-fn weather(game: Game) -> Weather {
-  if game.troubles().drought_percent > 0 { return :parched }
-  if troubles.is_rainy(game.month) { :rainy } else { :clear }
+fn weather(game: Game, lens: Lens) -> Weather {
+  if game.troubles(lens.past_year else game.past.size).drought_percent > 0 { return :parched }
+  if lens.past_year is none and troubles.is_rainy(game.month) { :rainy } else { :clear }
 }
 
 fn draw_footpaths(edit frame: Frame, layout: Layout, valley: Valley) {
@@ -74,34 +87,35 @@ table Stream | down: Str | across: Str | up_west: Str | up_east: Str | down_west
 // About what two villages need to flood their fields.
 const strong_flow = 80
 
-fn stream(water: Size) -> Stream {
+fn stream(measured: Size?) -> Stream {
+  water = measured else return :weak
   if water == 0 { :dry } else if water < strong_flow { :weak } else { :strong }
 }
 
-fn draw_river(edit frame: Frame, layout: Layout, valley: Valley, flow: Flow) {
+fn draw_river(edit frame: Frame, layout: Layout, valley: Valley, flow: Flow?) {
   first = valley.sites[0].spot
-  outflow = stream(flow.gauges[0].arriving)
+  outflow = stream(flow.map(known => known.gauges[0].arriving))
   draw_fall(
     edit frame,
     layout,
     layout.column(first),
-    layout.summit_rows,
+    layout.lake_row() + 1,
     layout.crossing(first),
     outflow,
   )
 
   for at, site in valley.sites {
-    gauge = flow.gauges[at]
+    gauge = flow.map(known => known.gauges[at])
     column = layout.column(site.spot)
     match site.place {
       :village(_) => {
         start = (column, layout.top(site.spot) + 1)
-        draw_branch(edit frame, layout, start, valley.sites.get(site.west), gauge.to_west)
+        draw_branch(edit frame, layout, start, valley.sites.get(site.west), gauge?.to_west)
       }
       :weir(_) => {
         start = (column, layout.crossing(site.spot))
-        draw_branch(edit frame, layout, start, valley.sites.get(site.west), gauge.to_west)
-        draw_branch(edit frame, layout, start, valley.sites.get(site.east), gauge.to_east)
+        draw_branch(edit frame, layout, start, valley.sites.get(site.west), gauge?.to_west)
+        draw_branch(edit frame, layout, start, valley.sites.get(site.east), gauge?.to_east)
       }
     }
   }
@@ -113,7 +127,7 @@ fn draw_branch(
   layout: Layout,
   start: (Int, Int),
   next: read Site?,
-  water: Size,
+  water: Size?,
 ) {
   strokes = stream(water)
   site = next else return draw_fall(edit frame, layout, start.0, start.1, layout.sea_row(), strokes)
@@ -173,8 +187,13 @@ fn draw_pledge(edit frame: Frame, layout: Layout, site: Site, promised: Calendar
   frame.put(layout.column(site.spot) + 2, layout.top(site.spot) + 1, "★{badge.text}", badge.style)
 }
 
-fn draw_weir(edit frame: Frame, layout: Layout, site: Site, share: Share, style: Style) {
-  west = "{share}"
+fn draw_note(edit frame: Frame, layout: Layout, site: Site, note: Run) {
+  row = layout.top(site.spot) + layout.village_rows - 1
+  frame.put_row(layout.column(site.spot) - note.text.char_count() / 2, row, [note])
+}
+
+fn draw_weir(edit frame: Frame, layout: Layout, site: Site, share: Share?, style: Style) {
+  (west, east) = share.map(tenths => ("{tenths}", "{10 - tenths}")) else ("", "")
   column = layout.column(site.spot) - west.size
-  frame.put(column, layout.crossing(site.spot), "{west}▲{10 - share}", style)
+  frame.put(column, layout.crossing(site.spot), "{west}▲{east}", style)
 }

@@ -59,6 +59,13 @@ pub table calendar_color(calendar: Calendar) -> Rgb {
   :nonstop => rgb(250, 125, 110)
 }
 
+// This runs from red for a famine, through yellow, to green for two full crops.
+pub fn harvest_color(baskets: Int) -> Rgb {
+  middling = rgb(240, 210, 110)
+  if baskets < 150 { return middling.toward(rgb(225, 85, 70), 150 - baskets) }
+  middling.toward(rgb(90, 200, 110), (baskets - 150) * 2)
+}
+
 pub fn letter(calendar: Calendar) -> Text { calendar.title[..1] }
 
 pub fn badge(calendar: Calendar) -> Run {

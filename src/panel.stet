@@ -7,13 +7,16 @@ import ./palette { bad, faint, plain, run, strong }
 import ./pests
 import ./river { Flow }
 import ./words
+import ./year { Year }
 
 const label_width = 10
 
-pub fn show(game: Game, site: Size) {
-  match game.valley().sites[site].place {
-    :village(at) => show_village(game, at)
-    :weir(at) => show_weir(game, at)
+pub fn show(game: Game, past_year: Size?, site: Size) {
+  match (game.valley().sites[site].place, past_year) {
+    (:village(at), none) => show_village(game, at)
+    (:village(at), some(year)) => show_past_village(game, year, at)
+    (:weir(at), none) => show_weir(game, at)
+    (:weir(_), some(year)) => ui.text("Pick a village to see how it fared in year {year + 1}.")
   }
 }
 
@@ -53,7 +56,7 @@ fn show_village(game: Game, at: Size) {
     run(words.pest_level(farm.pests), if farm.pests >= pests.serious { bad } else { plain }),
   ])
   ui.label("Harvest {farm.crop.harvested}, standing {farm.crop.standing}")
-  ui.label("Lost {farm.crop.lost_to_thirst} thirst, {farm.crop.lost_to_pests} pests")
+  ui.label(words.losses(farm.crop))
   ui.label("")
   ui.text(words.why(game, game.past.size, at))
   if game.month > 0 and game.pledges[at] is some(promised) {
@@ -62,32 +65,48 @@ fn show_village(game: Game, at: Size) {
 
   ui.label("")
 
-  last_year = if game.past.is_empty() { "" } else { "  last" }
-  line([run(" ".repeat(label_width))] + month_ruler(game.month) + [run(last_year, faint)])
-  show_calendar(game, at)
-  line([run("too dry".pad_end(label_width), faint), run(dry_months(game, village.site), bad)])
+  last_year = game.past.last()
+  heading = if last_year is none { "" } else { "year {game.past.size}".pad_start(7) }
+  line([run(" ".repeat(label_width))] + month_ruler(game.month) + [run(heading, faint)])
+  show_calendar(game, game.current, last_year, at)
+  line([run("shortages".pad_end(label_width), faint)] + dry_months(game, village.site))
   ui.label("Neighbors", style: faint)
-  for neighbor in village.neighbors { show_calendar(game, neighbor) }
+  for neighbor in village.neighbors { show_calendar(game, game.current, last_year, neighbor) }
 }
 
-// One village's calendar for this year, and what it harvested last year.
-fn show_calendar(game: Game, at: Size) {
-  calendar = game.current.farms[at].plan.calendar
+fn show_past_village(game: Game, year: Size, at: Size) {
+  village = game.valley().villages[at]
+  record = game.past[year]
+  crop = record.farms[at].crop
+
+  line([run(village.name, strong), run(" in year {year + 1}")])
+  ui.label("Harvested {crop.harvested} a field")
+  ui.label(words.losses(crop))
+  ui.label("")
+  ui.text(words.why(game, year, at))
+  ui.label("")
+  ui.label("JFMAMJJASOND year {year + 1}".pad_start(label_width + 19), style: faint)
+  show_calendar(game, record, record, at)
+  ui.label("Neighbors", style: faint)
+  for neighbor in village.neighbors { show_calendar(game, record, record, neighbor) }
+}
+
+// One village's calendar in the year `planned`, and its harvest in the year `harvested`.
+fn show_calendar(game: Game, planned: Year, harvested: read Year?, at: Size) {
+  calendar = planned.farms[at].plan.calendar
   name = game.valley().villages[at].name.pad_end(label_width - 2)
-  harvest = game.past.last().map(year => "{year.farms[at].crop.harvested}".pad_start(6)) else ""
+  harvest = harvested.map(year => "{year.farms[at].crop.harvested}".pad_start(7)) else ""
   line([run(name), palette.badge(calendar), run(" ")] + strip(calendar) + [run(harvest)])
 }
 
 // Marks the months to come in which a village will be short of water, if the weirs stay as they
 // are.
-fn dry_months(game: Game, site: Size) -> Text {
-  var marks = " ".repeat(game.month)
-  for month in game.month..12 {
+fn dry_months(game: Game, site: Size) -> List<Run> {
+  List.filled_by(12, month => {
+    if month < game.month { return run(" ") }
     gauge = game.flow(month).gauges[site]
-    marks.add(if gauge.taken < gauge.stop.need { "!" } else { " " })
-  }
-
-  marks
+    if gauge.taken < gauge.stop.need { run("!", bad) } else { run("·", faint) }
+  })
 }
 
 fn show_weir(game: Game, at: Size) {

@@ -3,6 +3,7 @@ import extra/term_ui as ui
 import ./app { App, Direction }
 import ./calendar { Calendar, month_names }
 import ./game { Game, pledges_a_year }
+import ./layers
 import ./map
 import ./palette { faint, run, strong }
 import ./panel { line }
@@ -32,26 +33,33 @@ pub fn show(edit app: App) {
 }
 
 fn show_valley(app: App) {
-  show_heading(app.game)
+  show_heading(app.game, app.lens.past_year)
   ui.row(height: :fill, gap: 1, () => {
-    ui.canvas((edit frame) => map.draw(edit frame, app.game, app.selected))
-    ui.column(width: :fixed(panel_columns), () => panel.show(app.game, app.selected))
+    ui.canvas((edit frame) => map.draw(edit frame, app.game, app.lens, app.selected))
+    ui.column(
+      width: :fixed(panel_columns),
+      () => panel.show(app.game, app.lens.past_year, app.selected),
+    )
   })
 
-  ui.label(app.notice, style: strong)
+  line(if app.notice.is_empty() { layers.legend(app.lens) } else { [run(app.notice, strong)] })
   show_keys([
     ("←↑↓→", "pick"),
     ("<>", "weir"),
     ("p", "persuade"),
     ("space", "month"),
+    ("m", "maps"),
+    ("[]", "years"),
     ("q", "quit"),
   ])
 }
 
-fn show_heading(game: Game) {
+fn show_heading(game: Game, past_year: Size?) {
+  date = past_year.map(year => "Looking back at year {year + 1}")
+    else "{month_names[game.month]}, year {game.past.size + 1}"
   line([
     run("{game.chapter.title} valley", strong),
-    run("  {month_names[game.month]}, year {game.past.size + 1} of {game.chapter.years}"),
+    run("  {date} of {game.chapter.years}"),
     run("  Persuasions ", faint),
     run("★".repeat(game.pledges_left()) + "☆".repeat(pledges_a_year - game.pledges_left())),
   ])
@@ -67,6 +75,9 @@ fn handle_map_keys(edit app: App) {
   if is_typed('<') or is_typed(',') { app.turn_weir(1) }
   if is_typed('>') or is_typed('.') { app.turn_weir(-1) }
   if is_typed('p') { app.begin_persuading() }
+  if is_typed('m') { app.next_layer() }
+  if is_typed('[') { app.look_at(app.shown_year() - 1) }
+  if is_typed(']') { app.look_at(app.shown_year() + 1) }
   if is_typed(' ') { app.next_month() }
 }
 

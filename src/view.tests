@@ -82,7 +82,7 @@ test "every village says whom it copied, with the harvests that it compared" {
       expect village.neighbors.any(
         other => harvests[other] == best
           and shown.contains(
-            "{villages[other].name}, its best neighbor: {best} a field to its own {harvests[at]}."
+            "{villages[other].name}, its best neighbor in year 1: {best} a field to its own {harvests[at]}."
           )
       )
     } else {
@@ -114,4 +114,22 @@ test "a fourth village refuses, and the notice goes at the next key" {
 test "a key for the wrong kind of place says what to choose" {
   expect screen_after("p").contains("Choose a village")
   expect screen_after("\t<").contains("Choose a weir")
+}
+
+test "m goes round the maps" {
+  expect screen_after("").contains("dry") and screen_after("m").contains("45/48")
+  expect screen_after("mm").contains("6%") and screen_after("mmm").contains("Calendars")
+  expect screen_after("mmmmm") == screen_after("")
+}
+
+test "[ and ] show the maps of past years, and stop at both ends" {
+  var app = playing()
+  now = press(edit app, " ".repeat(25) + "\t")
+  expect press(edit app, "[[[").contains("Looking back at year 1")
+  expect press(edit app, "")
+    .contains("Harvested {app.game.past[0].farms[0].crop.harvested} a field")
+
+  // In the second year, Kedisan switched to Manuaba's calendar.
+  expect press(edit app, "]mmm").contains("=Manuaba")
+  expect press(edit app, "]]") == now
 }

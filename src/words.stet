@@ -22,13 +22,13 @@ pub fn why(game: Game, year: Size, village: Size) -> Text {
         "Copied {plan.calendar.title} from {name}"
       }
 
-      "{action}, its best neighbor: {best.harvest} a field to its own {own.harvest}."
+      "{action}, its best neighbor in year {year}: {best.harvest} a field to its own {own.harvest}."
     }
   }
 }
 
 pub fn losses(crop: Crop) -> Text {
-  "{crop.lost_to_thirst} to thirst, {crop.lost_to_pests} to pests"
+  "Thirst took {crop.lost_to_thirst}, pests {crop.lost_to_pests}"
 }
 
 pub fn pest_level(level: pests.Pests) -> Text { "{level * 100 / pests.plague}%" }
