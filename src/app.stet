@@ -11,11 +11,17 @@ pub data App {
   selected: Size = 0,
   lens: Lens = Lens {},
   page: Page = :map,
+  // The months are playing by themselves, until New Year or a key.
+  is_running: Bool = false,
   // The answer to the last key, if it needs one.
   notice: Text = "",
 }
 
-pub type Page = map | persuasion(village: Size)
+pub type Page =
+  | map
+  | persuasion(village: Size)
+  | report(year: Size)
+  | history(year: Size, village: Size)
 
 pub table Direction | east: Int | south: Int {
   left              | -1        | 0
@@ -24,11 +30,59 @@ pub table Direction | east: Int | south: Int {
   down              | 0         | 1
 }
 
-pub fn App.new(take game: Game) -> App { App { game } }
+pub fn App.new(take game: Game) -> App {
+  var app = App { game }
+  app.look_at_latest()
+  app
+}
 
 pub fn App.next_month(edit self) {
-  @look_at(@game.past.size)
-  if @game.status() is :playing { @game.play_month() }
+  if @game.status() is not :playing { return }
+
+  @game.play_month()
+  @look_at_latest()
+  if @game.month == 0 {
+    @is_running = false
+    @page = :report(@game.past.size - 1)
+  }
+}
+
+pub fn App.open_report(edit self) {
+  if @last_finished_year() is some(year) { @page = :report(year) }
+}
+
+pub fn App.open_history(edit self) {
+  year = @last_finished_year() else return
+  @page = :history(year, if @game.valley().sites[@selected].place is :village(at) { at } else { 0 })
+}
+
+// Returns the past year that's on the map, or else the last one. If there's none, it says so.
+fn App.last_finished_year(edit self) -> Size? {
+  if @game.past.is_empty() {
+    @notice = "There's nothing to look back on until a year has passed."
+  }
+
+  @lens.past_year else Size.of(@game.past.size - 1)
+}
+
+// Moves through the years and villages of a report or the history, as far as their ends.
+pub fn App.browse(edit self, direction: Direction) {
+  last_year = @game.past.size - 1
+  last_village = @game.valley().villages.size - 1
+  match @page {
+    :report(year) => @page = :report((year + direction.east).clamp(0, last_year))
+    :history(year, village) => @page = :history(
+      (year + direction.east).clamp(0, last_year),
+      (village + direction.south).clamp(0, last_village),
+    )
+    :map | :persuasion(_) => {}
+  }
+}
+
+pub fn App.open_past_map(edit self, year: Size, village: Size) {
+  @page = :map
+  @selected = @game.valley().villages[village].site
+  @look_at(year)
 }
 
 // Selects the nearest site that lies in this direction, and prefers one that's straight ahead.
@@ -63,7 +117,7 @@ pub fn App.turn_weir(edit self, tenths: Int) {
     return
   }
 
-  @look_at(@game.past.size)
+  @look_at_latest()
   if Share.of(@game.shares[at] + tenths) is some(share) { @game.set_share(at, share) }
 }
 
@@ -76,7 +130,7 @@ pub fn App.begin_persuading(edit self) {
   if @game.status() is not :playing or @game.pledge_year() == @game.chapter.years {
     @notice = "There's no year left to plan."
   } else {
-    @look_at(@game.past.size)
+    @look_at_latest()
     @page = :persuasion(at)
   }
 }
@@ -106,9 +160,11 @@ pub fn App.look_at(edit self, year: Int) {
       layer: if @lens.layer is :fields { :harvest } else { @lens.layer },
       past_year: year,
     }
-  } else if year == @game.past.size and @lens.past_year is not none {
+  } else if year == @game.latest_year() and @lens.past_year is not none {
     @lens = Lens {}
   }
 }
+
+fn App.look_at_latest(edit self) { @look_at(@game.latest_year()) }
 
 pub fn App.shown_year(self) -> Size { @lens.past_year else @game.past.size }

@@ -122,6 +122,12 @@ pub fn Game.status(self) -> Status {
   if missing <= 0 { :won } else if missing > @chapter.years - @past.size { :lost } else { :playing }
 }
 
+// The last year that there's anything to show of. Once the game is over, the current one never
+// begins.
+pub fn Game.latest_year(self) -> Size {
+  if @status() is :playing { @past.size } else { @past.size - 1 }
+}
+
 pub fn Game.play_month(edit self) {
   require @status() is :playing
 

@@ -1,21 +1,26 @@
 // What the screen shows, and what each key does.
 import extra/term_ui as ui
+import extra/tui { Run }
 import ./app { App, Direction }
 import ./calendar { Calendar, month_names }
 import ./game { Game, pledges_a_year }
 import ./layers
 import ./map
-import ./palette { faint, run, strong }
+import ./palette { bad, faint, plain, run, strong }
 import ./panel { line }
 import ./persuasion
+import ./records
+import ./troubles { Troubles }
+import ./words
 
 const panel_columns = 29
+const running_month = 180ms
 
 // This runs again after every key or timer, so the state changes only inside a handler.
 pub fn show(edit app: App) {
   ui.intercept_keys(_ => {
     app.notice.clear()
-    false
+    replace(edit app.is_running, false)  // A key that stops the months does nothing else.
   })
 
   match app.page {
@@ -26,6 +31,25 @@ pub fn show(edit app: App) {
     :persuasion(village) => {
       show_valley(app)
       show_persuasion(edit app, village)
+    }
+    :report(year) => {
+      show_page(() => records.show_report(app.game, year))
+      show_keys([("enter", "map"), ("←→", "years"), ("h", "history"), ("q", "quit")])
+      if is_typed('h') { app.page = :history(year, 0) }
+      handle_record_keys(edit app)
+    }
+    :history(year, village) => {
+      show_page(() => records.show_history(app.game, year, village))
+      show_keys([
+        ("enter", "map"),
+        ("←↑↓→", "pick"),
+        ("m", "that year's map"),
+        ("r", "its report"),
+        ("q", "quit"),
+      ])
+      if is_typed('m') { app.open_past_map(year, village) }
+      if is_typed('r') { app.page = :report(year) }
+      handle_record_keys(edit app)
     }
   }
 
@@ -48,9 +72,9 @@ fn show_valley(app: App) {
     ("<>", "weir"),
     ("p", "persuade"),
     ("space", "month"),
+    ("y", "year"),
     ("m", "maps"),
-    ("[]", "years"),
-    ("q", "quit"),
+    ("h", "history"),
   ])
 }
 
@@ -62,8 +86,34 @@ fn show_heading(game: Game, past_year: Size?) {
     run("  {date} of {game.chapter.years}"),
     run("  Persuasions ", faint),
     run("★".repeat(game.pledges_left()) + "☆".repeat(pledges_a_year - game.pledges_left())),
+    run("  Festivals ", faint),
+    run(
+      "●".repeat(game.festivals()) + "○".repeat(game.chapter.goal().festivals - game.festivals())
+    ),
   ])
+
+  year = past_year else game.past.size
+  var outlook = forecast(game, year, if past_year is none { "Now" } else { "Then" })
+  if game.troubles(year).quota > 0 {
+    outlook.push(run(" (has {game.year(year).planting(:nonstop)})"))
+  }
+
+  if past_year is none and year + 1 < game.chapter.years {
+    outlook += forecast(game, year + 1, "  Next year")
+  }
+
+  line(outlook)
 }
+
+fn forecast(game: Game, year: Size, title: Str) -> List<Run> {
+  troubles = game.troubles(year)
+  [
+    run("{title}: ", faint),
+    run(words.troubles(troubles), if troubles == Troubles {} { plain } else { bad }),
+  ]
+}
+
+fn show_page(content: fn()) { ui.column(height: :fill, content) }
 
 fn show_keys(keys: [(Str, Str)]) {
   line(keys.flat_map(((key, action)) => [run(key, strong), run(" {action}  ", faint)]))
@@ -78,7 +128,16 @@ fn handle_map_keys(edit app: App) {
   if is_typed('m') { app.next_layer() }
   if is_typed('[') { app.look_at(app.shown_year() - 1) }
   if is_typed(']') { app.look_at(app.shown_year() + 1) }
-  if is_typed(' ') { app.next_month() }
+  if is_typed('r') { app.open_report() }
+  if is_typed('h') { app.open_history() }
+  if is_typed('y') { app.is_running = app.game.status() is :playing }
+  if is_typed(' ') or (app.is_running and ui.every("month", running_month)) { app.next_month() }
+}
+
+// Space does nothing here, so that holding it down doesn't run past New Year.
+fn handle_record_keys(edit app: App) {
+  if arrow() is some(direction) { app.browse(direction) }
+  if ui.is_pressed(:enter) or ui.is_pressed(:escape) { app.page = :map }
 }
 
 fn show_persuasion(edit app: App, village: Size) {

@@ -1,5 +1,6 @@
 // A Session runs the view with no terminal.
 import ./chapter { Chapter }
+import ./priest
 
 // Returns the text on the screen after these keys are typed.
 fn press(edit app: App, keys: Str, size: (Int, Int) = (80, 24)) -> Text {
@@ -7,6 +8,9 @@ fn press(edit app: App, keys: Str, size: (Int, Int) = (80, 24)) -> Text {
   session.send_keys(keys, uses_alt: false)
   session.render((edit provider) => with ui.View = edit provider { show(edit app) }).text()
 }
+
+// Twelve months, and Enter to close the report.
+const whole_year = "            \r"
 
 fn playing(chapter: Chapter = :petanu) -> App { App.new(Game.new(chapter)) }
 
@@ -71,7 +75,7 @@ test "water that's sent one way is missing the other way" {
 
 test "every village says whom it copied, with the harvests that it compared" {
   var app = playing(each(Chapter.all))
-  _ = press(edit app, " ".repeat(12))
+  _ = press(edit app, whole_year)
   villages = copy app.game.valley().villages
   harvests = app.game.past[0].farms.map(farm => farm.crop.harvested)
   for at, village in villages {
@@ -124,7 +128,7 @@ test "m goes round the maps" {
 
 test "[ and ] show the maps of past years, and stop at both ends" {
   var app = playing()
-  now = press(edit app, " ".repeat(25) + "\t")
+  now = press(edit app, "{whole_year}{whole_year} \t")
   expect press(edit app, "[[[").contains("Looking back at year 1")
   expect press(edit app, "")
     .contains("Harvested {app.game.past[0].farms[0].crop.harvested} a field")
@@ -132,4 +136,62 @@ test "[ and ] show the maps of past years, and stop at both ends" {
   // In the second year, Kedisan switched to Manuaba's calendar.
   expect press(edit app, "]mmm").contains("=Manuaba")
   expect press(edit app, "]]") == now
+}
+
+test "a year ends with its report, which a held Space doesn't skip" {
+  var app = playing()
+  screen = press(edit app, " ".repeat(20))
+  expect app.game.month == 0 and app.game.past.size == 1
+  expect screen.contains("Year 1 in the Petanu valley") and screen.contains("No festival.")
+  expect screen.contains("You need 4 more, and have 5 years left.")
+  expect screen.contains("M copies Manuaba ({app.game.past[0].farms[3].crop.harvested})")
+  expect press(edit app, "\r").contains("January, year 2")
+}
+
+test "y plays the rest of the year, unless a key stops it" {
+  var app = playing(), session = ui.Session.new((80, 24))
+  stops = each(false, true)
+  session.send_keys("y")
+  for beat in 0..30 {
+    if stops and beat == 4 { session.send_keys(" ") }
+    _ = session.render((edit provider) => with ui.View = edit provider { show(edit app) })
+    if not stops or beat != 3 { session.advance(running_month) }
+  }
+
+  expect (app.game.past.size, app.game.month) == if stops { (0, 3) } else { (1, 0) }
+}
+
+test "the history explains any harvest, and leads to its map" {
+  var app = playing()
+  _ = press(edit app, whole_year.repeat(2))
+  first = copy app.game.past[0].farms[1].crop
+  screen = press(edit app, "h\x1b[D\x1b[D\x1b[B")
+  expect screen.contains("[L {first.harvested}]")
+  expect screen.contains(
+    "Kedisan harvested {first.harvested} baskets a field. {words.losses(first)}."
+  )
+  expect press(edit app, "m").contains("Kedisan in year 1")
+  expect screen_after("h").contains("nothing to look back on")
+}
+
+test "troubles are announced a year ahead" {
+  expect screen_after(whole_year).contains("Now: calm  Next year: March outbreak at Pejeng")
+  var app = playing(:ayung)
+  expect press(edit app, "").contains("Now: quota of 3 Nonstop (has 11)")
+}
+
+test "the reports and history of a whole game fit on 80 by 24" {
+  var game = Game.new(each(Chapter.all))
+  priest.play_to_end(edit game)
+  var app = App.new(game)
+  for year in 0..app.game.past.size {
+    app.page = :report(year)
+    expect not press(edit app, "").contains("…")
+    for village in 0..app.game.pledges.size {
+      app.page = :history(year, village)
+      expect not press(edit app, "").contains("…")
+      app.open_past_map(year, village)
+      expect not press(edit app, "m").contains("…")
+    }
+  }
 }

@@ -1,7 +1,9 @@
 // The sentences that explain what happened.
+import ./calendar { month_names }
 import ./crop { Crop }
 import ./game { Game }
 import ./pests
+import ./troubles { Troubles, outbreak_month }
 
 // Says why a village has its calendar in a year, which may be the current one.
 pub fn why(game: Game, year: Size, village: Size) -> Text {
@@ -32,3 +34,27 @@ pub fn losses(crop: Crop) -> Text {
 }
 
 pub fn pest_level(level: pests.Pests) -> Text { "{level * 100 / pests.plague}%" }
+
+pub fn troubles(year: Troubles) -> Text {
+  var parts = List<Text>()
+  if year.drought_percent > 0 { parts.push("drought, {year.drought_percent}% less water") }
+  if year.outbreak is some(name) {
+    parts.push("{month_names[outbreak_month]} outbreak at {name}")
+  }
+
+  if year.quota > 0 { parts.push("quota of {year.quota} Nonstop") }
+  if parts.is_empty() { "calm" } else { parts.join(", ") }
+}
+
+// Says how near the valley is to being won.
+pub fn standing(game: Game) -> Text {
+  match game.status() {
+    :playing => {
+      missing = game.chapter.goal().festivals - game.festivals()
+      years_left = game.chapter.years - game.past.size
+      "You need {missing} more, and have {years_left.with_noun("year", "years")} left."
+    }
+    :won => "The valley is won!"
+    :lost => "Too few years are left, and the valley is lost."
+  }
+}

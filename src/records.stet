@@ -1,0 +1,130 @@
+// The pages that look back: one year's report, and the history of every harvest.
+import extra/term_ui as ui
+import extra/tui { Run, Style }
+import ./game { Game }
+import ./palette { bad, black, faint, good, run, strong }
+import ./panel { line }
+import ./words
+
+const name_width = 9
+
+fn harvest_cell(baskets: Int) -> Run {
+  run("{baskets}".pad_start(4), black.on(palette.harvest_color(baskets)))
+}
+
+pub fn show_report(game: Game, year: Size) {
+  show_verdict(game, year)
+  has_next = year < game.latest_year()
+  ui.label("")
+  heading = "Village  Calendar  Harvest  Thirst  Pests"
+  ui.label(if has_next { "{heading}   In year {year + 2}" } else { heading }, style: faint)
+
+  for at, farm in game.past[year].farms {
+    calendar = farm.plan.calendar
+    losses = "{-Int(farm.crop.lost_to_thirst)}".pad_start(8)
+      + "{-Int(farm.crop.lost_to_pests)}".pad_start(7)
+    var row: List<Run> = [
+      run(game.valley().villages[at].name.pad_end(name_width)),
+      palette.badge(calendar),
+      run(calendar.title[1..].pad_end(12)),
+      harvest_cell(farm.crop.harvested),
+      run("{losses}   "),
+    ]
+
+    if has_next { row += next_plan(game, year + 1, at) }
+    line(row)
+  }
+}
+
+fn next_plan(game: Game, year: Size, village: Size) -> List<Run> {
+  plan = game.year(year).farms[village].plan
+  is_switch = game.switched_to_copy(year, village) is not none
+  reason = match plan.reason {
+    :copied(best) => {
+      name = game.valley().villages[best.village].name
+      "{if is_switch { "copies" } else { "stays, like" }} {name} ({best.harvest})"
+    }
+    :persuaded => "★ persuaded"
+    :unbeaten => "stays: no neighbor did better"
+    :tradition => "by tradition"
+  }
+
+  [palette.badge(plan.calendar), run(" {reason}", if is_switch { strong } else { faint })]
+}
+
+fn show_verdict(game: Game, year: Size) {
+  verdict = game.verdict(year)
+  goal = game.chapter.goal()
+  poorest = game.valley().villages[verdict.poorest_village].name
+  levy = if verdict.levy > 0 { ", after a levy of {verdict.levy}" } else { "" }
+
+  line([
+    run("Year {year + 1} in the {game.chapter.title} valley ", strong),
+    run("({words.troubles(game.troubles(year))})", faint),
+  ])
+  show_condition(
+    verdict.kept(),
+    goal.average,
+    "The valley has {verdict.kept()} baskets a field{levy}",
+  )
+  show_condition(
+    verdict.poorest_harvest,
+    goal.poorest,
+    "The poorest village, {poorest}, has {verdict.poorest_harvest}",
+  )
+  line([
+    if game.had_festival(year) {
+      run("The temples hold a festival!", good)
+    } else {
+      run("No festival.", bad)
+    },
+    run(" {if year + 1 == game.past.size { words.standing(game) } else { "" }}", strong),
+  ])
+}
+
+fn show_condition(baskets: Int, needed: Int, text: Str) {
+  mark = if baskets >= needed { run("✓ ", good) } else { run("✗ ", bad) }
+  line([mark, run("{text}. "), run("It needs {needed}.", faint)])
+}
+
+// Shows every harvest, and explains the one of this village in this year.
+pub fn show_history(game: Game, year: Size, village: Size) {
+  villages = game.valley().villages
+  years = game.past.size
+  line(
+    [run("Year".pad_end(name_width), strong)]
+      + List.filled_by(years, column => run("{column + 1}".pad_start(5).pad_end(7), strong))
+  )
+
+  for at, own in villages {
+    var row: List<Run> = [run(own.name.pad_end(name_width - 1), Style { reverse: at == village })]
+    for column, record in game.past {
+      (before, after) = if at == village and column == year { ("[", "]") } else { (" ", " ") }
+      farm = record.farms[at]
+      row += [
+        run(before, strong),
+        palette.badge(farm.plan.calendar),
+        harvest_cell(farm.crop.harvested),
+        run(after, strong),
+      ]
+    }
+
+    line(row)
+  }
+
+  line(
+    [run("Valley".pad_end(name_width), strong)] + List.filled_by(years, column => {
+      kept = "{game.verdict(column).kept()}".pad_start(4)
+      if game.had_festival(column) { run("●{kept}  ", good) } else { run(" {kept}  ", strong) }
+    })
+  )
+
+  crop = game.past[year].farms[village].crop
+  ui.label("")
+  ui.label("Year {year + 1}: {words.troubles(game.troubles(year))}", style: faint)
+  line([
+    run(villages[village].name, strong),
+    run(" harvested {crop.harvested} baskets a field. {words.losses(crop)}."),
+  ])
+  ui.text(words.why(game, year, village))
+}
