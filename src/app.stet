@@ -19,6 +19,9 @@ pub data App {
 
 pub type Page =
   | map
+  | briefing
+  | help
+  | new_game
   | persuasion(village: Size)
   | report(year: Size)
   | history(year: Size, village: Size)
@@ -31,10 +34,13 @@ pub table Direction | east: Int | south: Int {
 }
 
 pub fn App.new(take game: Game) -> App {
-  var app = App { game }
+  is_untouched = game == Game.new(game.chapter)
+  var app = App { game, page: if is_untouched { :briefing } else { :map } }
   app.look_at_latest()
   app
 }
+
+pub fn App.start_new_game(edit self) { self = App.new(Game.new(@game.next_chapter())) }
 
 pub fn App.next_month(edit self) {
   if @game.status() is not :playing { return }
@@ -75,7 +81,7 @@ pub fn App.browse(edit self, direction: Direction) {
       (year + direction.east).clamp(0, last_year),
       (village + direction.south).clamp(0, last_village),
     )
-    :map | :persuasion(_) => {}
+    :map | :briefing | :help | :new_game | :persuasion(_) => {}
   }
 }
 
@@ -118,6 +124,7 @@ pub fn App.turn_weir(edit self, tenths: Int) {
   }
 
   @look_at_latest()
+  if @game.status() is not :playing { return }
   if Share.of(@game.shares[at] + tenths) is some(share) { @game.set_share(at, share) }
 }
 

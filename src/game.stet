@@ -128,6 +128,11 @@ pub fn Game.latest_year(self) -> Size {
   if @status() is :playing { @past.size } else { @past.size - 1 }
 }
 
+// Returns the valley that a new game begins in. Only a win leads on, and the last goes round again.
+pub fn Game.next_chapter(self) -> Chapter {
+  if @status() is :won { Chapter.all[(Int(@chapter) + 1) % Chapter.all.size] } else { @chapter }
+}
+
 pub fn Game.play_month(edit self) {
   require @status() is :playing
 

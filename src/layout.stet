@@ -30,6 +30,13 @@ pub fn Layout.new(valley: Valley, columns: Int, rows: Int) -> Layout {
   }
 }
 
+// For a picture of the mountain, with five villages side by side at its foot.
+pub fn Layout.of_one_tier(columns: Int, rows: Int) -> Layout {
+  summit_rows = rows / 2
+  village_rows = max(rows - 1 - summit_rows, 1)
+  Layout { columns, rows, summit_rows, gap_rows: 0, village_rows, reach: columns * 7 / 100 }
+}
+
 pub fn Layout.column(self, spot: Spot) -> Int { spot.across * (@columns - 1) / 100 }
 
 // The row of a village's name. Its terraces are below that.

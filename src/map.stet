@@ -1,6 +1,6 @@
 // Draws a valley: its terraces, the river that runs through them, and their names.
 import extra/tui { Frame, Run, Style }
-import ./calendar { Calendar }
+import ./calendar { Calendar, Stage }
 import ./game { Game }
 import ./layers { Lens }
 import ./layout { Layout }
@@ -8,7 +8,7 @@ import ./palette { Paint, black, white }
 import ./river { Flow, Share }
 import ./scenery { Weather, ground }
 import ./troubles
-import ./valley { Site, Valley }
+import ./valley { Site, Spot, Valley }
 
 pub fn draw(edit frame: Frame, game: Game, lens: Lens, selected: Size) {
   valley = game.valley()
@@ -24,7 +24,7 @@ pub fn draw(edit frame: Frame, game: Game, lens: Lens, selected: Size) {
   scenery.draw(edit frame, layout, weather(game, lens))
   draw_footpaths(edit frame, layout, valley)
   for at, village in valley.villages {
-    draw_terraces(edit frame, layout, valley.sites[village.site], tiles[at].paint)
+    draw_terraces(edit frame, layout, valley.sites[village.site].spot, tiles[at].paint)
   }
 
   // A past year has no one flow or setting of the weirs, so its map shows just the river's course.
@@ -45,6 +45,16 @@ pub fn draw(edit frame: Frame, game: Game, lens: Lens, selected: Size) {
   }
 }
 
+// Draws the mountain alone, as a picture.
+pub fn draw_landscape(edit frame: Frame) {
+  layout = Layout.of_one_tier(frame.columns, frame.rows)
+  scenery.draw(edit frame, layout, :clear)
+  for at, stage in Stage.all {
+    spot = Spot { across: 22 + 14 * at, tier: 0 }
+    draw_terraces(edit frame, layout, spot, palette.stage_paint(stage))
+  }
+}
+
 fn weather(game: Game, lens: Lens) -> Weather {
   if game.troubles(lens.past_year else game.past.size).drought_percent > 0 { return :parched }
   if lens.past_year is none and troubles.is_rainy(game.month) { :rainy } else { :clear }
@@ -61,18 +71,13 @@ fn draw_footpaths(edit frame: Frame, layout: Layout, valley: Valley) {
 }
 
 // The terraces widen as they step down the slope, and every other one is in shadow.
-fn draw_terraces(edit frame: Frame, layout: Layout, site: Site, paint: Paint) {
+fn draw_terraces(edit frame: Frame, layout: Layout, spot: Spot, paint: Paint) {
   steps = layout.village_rows - 1
   for step in 0..steps {
     reach = max(layout.reach - (steps - 1 - step), layout.reach / 2)
     shaded = Paint { ..paint, ground: paint.ground.toward(black, 14 * (step % 2)) }
-    row = layout.top(site.spot) + 1 + step
-    frame.put(
-      layout.column(site.spot) - reach,
-      row,
-      paint.mark.repeat(2 * reach + 1),
-      shaded.style(),
-    )
+    row = layout.top(spot) + 1 + step
+    frame.put(layout.column(spot) - reach, row, paint.mark.repeat(2 * reach + 1), shaded.style())
   }
 }
 

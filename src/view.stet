@@ -4,6 +4,7 @@ import extra/tui { Run }
 import ./app { App, Direction }
 import ./calendar { Calendar, month_names }
 import ./game { Game, pledges_a_year }
+import ./guide
 import ./layers
 import ./map
 import ./palette { bad, faint, plain, run, strong }
@@ -27,6 +28,20 @@ pub fn show(edit app: App) {
     :map => {
       show_valley(app)
       handle_map_keys(edit app)
+    }
+    :briefing => {
+      show_briefing(app.game)
+      show_keys([("enter", "map"), ("?", "help"), ("q", "quit")])
+      if is_dismissed() { app.page = :map }
+    }
+    :help => {
+      show_page(() => guide.show_help())
+      show_keys([("enter", "map"), ("q", "quit")])
+      if is_dismissed() { app.page = :map }
+    }
+    :new_game => {
+      show_valley(app)
+      confirm_new_game(edit app)
     }
     :persuasion(village) => {
       show_valley(app)
@@ -53,6 +68,7 @@ pub fn show(edit app: App) {
     }
   }
 
+  if is_typed('?') { app.page = :help }
   if is_typed('q') { ui.quit() }
 }
 
@@ -67,15 +83,35 @@ fn show_valley(app: App) {
   })
 
   line(if app.notice.is_empty() { layers.legend(app.lens) } else { [run(app.notice, strong)] })
-  show_keys([
-    ("←↑↓→", "pick"),
-    ("<>", "weir"),
-    ("p", "persuade"),
-    ("space", "month"),
-    ("y", "year"),
-    ("m", "maps"),
-    ("h", "history"),
-  ])
+  if app.game.status() is :playing {
+    show_keys([
+      ("←↑↓→", "pick"),
+      ("<>", "weir"),
+      ("p", "persuade"),
+      ("space", "month"),
+      ("y", "year"),
+      ("m", "maps"),
+      ("?", "help"),
+      ("q", "quit"),
+    ])
+  } else {
+    next = words.new_game(app.game)
+    show_keys([
+      ("n", next),
+      ("[]", "years"),
+      ("m", "maps"),
+      ("h", "history"),
+      ("?", "help"),
+      ("q", "quit"),
+    ])
+  }
+}
+
+// A picture fills whatever room the words leave.
+fn show_briefing(game: Game) {
+  ui.column(padding: (1, 0), () => guide.show_briefing(game))
+  ui.label("")
+  ui.canvas((edit frame) => map.draw_landscape(edit frame))
 }
 
 fn show_heading(game: Game, past_year: Size?) {
@@ -130,6 +166,8 @@ fn handle_map_keys(edit app: App) {
   if is_typed(']') { app.look_at(app.shown_year() + 1) }
   if is_typed('r') { app.open_report() }
   if is_typed('h') { app.open_history() }
+  if is_typed('g') { app.page = :briefing }
+  if is_typed('n') { app.page = :new_game }
   if is_typed('y') { app.is_running = app.game.status() is :playing }
   if is_typed(' ') or (app.is_running and ui.every("month", running_month)) { app.next_month() }
 }
@@ -137,7 +175,7 @@ fn handle_map_keys(edit app: App) {
 // Space does nothing here, so that holding it down doesn't run past New Year.
 fn handle_record_keys(edit app: App) {
   if arrow() is some(direction) { app.browse(direction) }
-  if ui.is_pressed(:enter) or ui.is_pressed(:escape) { app.page = :map }
+  if is_dismissed() { app.page = :map }
 }
 
 fn show_persuasion(edit app: App, village: Size) {
@@ -152,6 +190,18 @@ fn show_persuasion(edit app: App, village: Size) {
     if ui.is_pressed(:escape) or is_typed('p') or is_typed('q') { app.page = :map }
   })
 }
+
+fn confirm_new_game(edit app: App) {
+  ui.dialog("new game", "New game", () => {
+    ui.text("Do you want to {words.new_game(app.game)}? This game and its history will be gone.")
+    ui.label("")
+    show_keys([("enter", "yes"), ("esc", "no")])
+    if ui.is_pressed(:enter) { app.start_new_game() }
+    if ui.is_pressed(:escape) or is_typed('n') or is_typed('q') { app.page = :map }
+  })
+}
+
+fn is_dismissed() -> Bool { ui.is_pressed(:enter) or ui.is_pressed(:escape) }
 
 fn is_typed(key: Char) -> Bool { ui.is_pressed(:char(key)) }
 

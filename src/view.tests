@@ -12,7 +12,7 @@ fn press(edit app: App, keys: Str, size: (Int, Int) = (80, 24)) -> Text {
 // Twelve months, and Enter to close the report.
 const whole_year = "            \r"
 
-fn playing(chapter: Chapter = :petanu) -> App { App.new(Game.new(chapter)) }
+fn playing(chapter: Chapter = :petanu) -> App { App { game: Game.new(chapter) } }
 
 fn screen_after(keys: Str) -> Text {
   var app = playing()
@@ -194,4 +194,54 @@ test "the reports and history of a whole game fit on 80 by 24" {
       expect not press(edit app, "m").contains("…")
     }
   }
+}
+
+test "a new game opens with its briefing, and the help fits on the screen" {
+  var app = App.new(Game.new(each(Chapter.all)))
+  briefing = press(edit app, "")
+  expect briefing.contains("Hold {app.game.chapter.goal().festivals} festivals")
+  help = press(edit app, "?")
+  expect help.contains("the neighbors.") and not (briefing + help).contains("…")
+  expect press(edit app, "\r").contains("? help  q quit")
+}
+
+test "winning a valley leads to the next, and the last to a new campaign" {
+  var app = playing()
+  for (offer, next) in [
+    ("go on to the Oos", Chapter.oos),
+    ("go on to the Ayung", :ayung),
+    ("begin a new campaign", :petanu),
+  ] {
+    priest.play_to_end(edit app.game)
+    app = App.new(app.game)
+    expect press(edit app, "").contains("n {offer}")
+    _ = press(edit app, "n\r")
+    expect app.game == Game.new(next)
+  }
+}
+
+test "a lost valley can be looked at and tried again, but not played on" {
+  var app = playing()
+  expect press(edit app, whole_year.repeat(3) + "r").contains("the valley is lost")
+  lost = copy app.game
+  expect press(edit app, "\r y<]\tp1").contains("Looking back at year 3")
+  expect app.game == lost
+  _ = press(edit app, "n\r")
+  expect app.game == Game.new(:petanu)
+}
+
+test "a game isn't given up without asking" {
+  expect screen_after("  n").contains("start the Petanu again")
+  expect screen_after("  n\x1b") == screen_after("  ")
+}
+
+const any_keys: [Str; 20] = [
+  "\t", "\r", "\x1b[A", "\x1b[B", "\x1b[C", "\x1b[D", "<", ">", "p2", "p5", "p0", " ",
+  "            ", "m", "[", "]", "h", "r", "n", "?",
+]
+
+test "no keys can break the game or its screen" (chapter: Chapter, choices: [u8; 24]) {
+  var app = playing(chapter)
+  keys = choices.map(choice => any_keys[choice % any_keys.size]).join("")
+  expect not press(edit app, keys).contains("…")
 }

@@ -54,7 +54,15 @@ pub fn standing(game: Game) -> Text {
       years_left = game.chapter.years - game.past.size
       "You need {missing} more, and have {years_left.with_noun("year", "years")} left."
     }
+    :won if game.chapter is :ayung => "All three valleys are won!"
     :won => "The valley is won!"
     :lost => "Too few years are left, and the valley is lost."
   }
+}
+
+// Says what starting a new game would do.
+pub fn new_game(game: Game) -> Text {
+  next = game.next_chapter()
+  if next == game.chapter { return "start the {next.title} again" }
+  if Int(next) == 0 { "begin a new campaign" } else { "go on to the {next.title}" }
 }
