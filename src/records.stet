@@ -2,7 +2,7 @@
 import extra/term_ui as ui
 import extra/tui { Run, Style }
 import ./game { Game }
-import ./palette { bad, black, faint, good, run, strong }
+import ./palette { bad, black, faint, good, plain, run, strong }
 import ./panel { line }
 import ./words
 
@@ -101,10 +101,11 @@ pub fn show_history(game: Game, year: Size, village: Size) {
     for column, record in game.past {
       (before, after) = if at == village and column == year { ("[", "]") } else { (" ", " ") }
       farm = record.farms[at]
+      is_hungry = farm.crop.harvested < game.chapter.goal().poorest
       row += [
         run(before, strong),
         palette.badge(farm.plan.calendar),
-        harvest_cell(farm.crop.harvested),
+        run("{farm.crop.harvested}".pad_start(4), if is_hungry { bad } else { plain }),
         run(after, strong),
       ]
     }

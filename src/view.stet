@@ -19,9 +19,11 @@ const running_month = 180ms
 
 // This runs again after every key or timer, so the state changes only inside a handler.
 pub fn show(edit app: App) {
-  ui.intercept_keys(_ => {
+  ui.intercept_keys(event => {
     app.notice.clear()
-    replace(edit app.is_running, false)  // A key that stops the months does nothing else.
+
+    // Any key stops the months from running, and one that would play more does only that.
+    replace(edit app.is_running, false) and event is :key(:char(' ' | 'y'), _)
   })
 
   match app.page {

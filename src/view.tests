@@ -245,3 +245,10 @@ test "no keys can break the game or its screen" (chapter: Chapter, choices: [u8;
   keys = choices.map(choice => any_keys[choice % any_keys.size]).join("")
   expect not press(edit app, keys).contains("…")
 }
+
+test "q and Ctrl-C quit while the months are running" {
+  var app = playing(), session = ui.Session.new((80, 24))
+  session.send_keys(each("yq", "y\x03"))
+  _ = session.render((edit provider) => with ui.View = edit provider { show(edit app) })
+  expect session.has_quit()
+}
