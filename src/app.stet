@@ -15,6 +15,8 @@ pub data App {
   is_running: Bool = false,
   // The answer to the last key, if it needs one.
   notice: Text = "",
+  // Why the latest move couldn't be saved.
+  save_failure: Text? = none,
 }
 
 pub type Page =
@@ -40,7 +42,9 @@ pub fn App.new(take game: Game) -> App {
   app
 }
 
-pub fn App.start_new_game(edit self) { self = App.new(Game.new(@game.next_chapter())) }
+pub fn App.start_new_game(edit self) {
+  self = App { ..App.new(Game.new(@game.next_chapter())), save_failure: @save_failure }
+}
 
 pub fn App.next_month(edit self) {
   if @game.status() is not :playing { return }

@@ -34,14 +34,14 @@ pub data Conditions {
   pests: Pests,
 } where water_taken <= water_needed
 
-spec fn accounted_for(crop: Crop) -> Int {
-  crop.standing + crop.harvested + crop.lost_to_thirst + crop.lost_to_pests
+pub fn Crop.planted(self) -> Int {
+  Int(@standing) + @harvested + @lost_to_thirst + @lost_to_pests
 }
 
 pub fn Crop.grow(edit self, month: Conditions) {
   // Every basket that's planted is standing, harvested or put down to a cause.
-  claim accounted_for(self)
-    == accounted_for(old self) + if month.stage is :flooded { month.potential } else { 0 }
+  claim @planted()
+    == (old self).planted() + if month.stage is :flooded { month.potential } else { 0 }
   claim if month.water_taken == month.water_needed { @lost_to_thirst == old @lost_to_thirst }
 
   if month.stage is :flooded { @standing += month.potential }

@@ -1,4 +1,7 @@
 // A game in one valley, and the player's moves. It knows nothing about the screen.
+part game_saving
+
+import json { Json }
 import ./calendar { Calendar, Month }
 import ./chapter { Chapter }
 import ./river { Flow, Share }

@@ -113,3 +113,58 @@ test "one good example travels through a valley" {
   expect guided.past.map(year => year.planting(:early)) == [3, 4, 7]
   expect left_alone.past[2].planting(:early) == 0
 }
+
+type Move = turn(weir: u8, Share) | persuade(village: u8, Calendar?) | months(u8)
+
+fn Game.make(edit self, move: Move) {
+  match move {
+    :turn(weir, share) => @set_share(weir % @shares.size, share)
+    :persuade(village, calendar) => _ = @persuade(village % @pledges.size, calendar)
+    :months(count) => for _ in 0..count % 30 {
+      if @status() is :playing { @play_month() }
+    }
+  }
+}
+
+test "any game that's played can be saved and read back" (chapter: Chapter, moves: List<Move>) {
+  var game = Game.new(chapter)
+  for move in moves { game.make(move) }
+  expect json.try_decode<Game>(json.encode(game)) == game
+}
+
+test "a game that has been won can be saved and read back" {
+  var game = Game.new(each(Chapter.all))
+  play_to_end(edit game)
+  expect json.try_decode<Game>(json.encode(game)) == game
+}
+
+test "what the villages take and the sea gets is what the lake gave" (
+  chapter: Chapter,
+  moves: List<Move>,
+) {
+  var game = Game.new(chapter)
+  for move in moves { game.make(move) }
+  flow = game.flow(game.month)
+  taken = game.valley().villages.sum(village => flow.gauges[village.site].taken)
+  expect taken + flow.to_sea
+    == game.troubles(game.past.size).water_from_lake(chapter.lake, game.month)
+}
+
+test "a save that breaks the rules is refused" {
+  var game = Game.new(:petanu)
+  finish_year(edit game)
+  game.play_month()
+  var saved = game.stand_in()
+  match each(0..8) {
+    0 => saved.chapter = :oos
+    1 => saved.shares.clear()
+    2 => saved.pledges = List.filled(8, :late)
+    3 => saved.current.farms[1].plan.calendar = :nonstop
+    4 => saved.past[0].farms[3].crop.harvested -= 1
+    5 => saved.past[0].farms[0].plan.reason = :unbeaten
+    6 => saved.current.farms[0].crop.standing = 65_535
+    else => saved.past.clear()
+  }
+
+  expect Game.from_stand_in(saved) is none
+}

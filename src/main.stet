@@ -1,42 +1,100 @@
-// terraces
+// terraces [--saves FOLDER]
 //
-// Water for the Terraces, a game of shared water and spreading pests.
+// Water for the Terraces, a game of shared water and spreading pests. The campaign is saved after
+// every move, and carries on at the next start.
 import cli
 import io
 import screen_io { ScreenIo }
+import settings
 import terminal
 import extra/term_ui as ui
 import ./app { App }
 import ./game { Game }
+import ./storage
 import ./view
 
 // Guide Balinese villages through seasons of shared water and spreading pests.
-data Options is cli.Cli {}
+data Options {
+  saves: cli.File?,  // keep the campaign in this folder, and not in ~/.local/share/terraces
+}
+
+Options is cli.Cli { saves as "--saves FOLDER" }
 
 // How long the program has to finish after a signal such as SIGTERM.
 const time_to_stop = 5s
 
-// Takes over the terminal, runs the view until it ends, and then puts the terminal back.
-fn run_on_screen(edit app: App) -> ui.Ending {
+type Failure { message: LogLine }
+
+Failure is Shown {
+  fn text(self) -> LogLine { @message }
+}
+
+// `last_tried` is the game as it was when it was loaded, or last given to `storage.save`.
+type State { app: App, last_tried: Game }
+
+fn save_folder(options: Options) -> Path {
+  options.saves?.path()
+    else settings.path("XDG_DATA_HOME/terraces")
+    else settings.path("HOME/.local/share/terraces")
+    else fail Failure { message: "HOME isn't set, so name a folder with --saves" }
+}
+
+// Two games in one folder would overwrite each other's moves.
+fn reserve(folder: Path) -> io.Lock {
+  {
+    io.make_folders(folder)
+    io.lock("{folder}/", 0s)
+  } catch e {
+    if e.reason is :busy {
+      fail Failure { message: "this campaign is already being played" }
+    }
+
+    fail Failure { message: "can't use the folder for saves: {e}" }
+  }
+}
+
+// Play goes on after a failure, and the save is tried again at the next move and at the end.
+fn autosave(folder: Path, edit state: State) {
+  if state.app.game == state.last_tried { return }
+
+  state.last_tried = state.app.game
+  state.app.save_failure = none
+  storage.save(folder, state.app.game) catch e { state.app.save_failure = "{e.reason}" }
+}
+
+fn play(folder: Path) -> ui.Ending {
+  _lock = reserve(folder)
+  saved = storage.load(folder) catch e {
+    fail Failure { message: "can't read {storage.file_in(folder)}, so it's left as it is: {e}" }
+  }
+
+  game = saved else Game.new(:petanu)
+  var state = State { app: App.new(game), last_tried: game }
   (ending, received) = terminal.full_screen(time_to_stop, screen => with ScreenIo = screen.io() {
-    ui.run(edit app, (edit draft, edit provider) => with ui.View = edit provider {
-      view.show(edit draft)
+    options = ui.Options { uses_mouse: false, uses_alt: false }
+    ui.run(edit state, options, (edit draft, edit provider) => with ui.View = edit provider {
+      view.show(edit draft.app)
+      autosave(folder, edit draft)
     })
-  })
+  }) catch e {
+    fail Failure { message: "can't use the terminal: {e}" }
+  }
 
   // If a signal stopped the program, it exits by that signal once main has returned.
   if received is some(signal) { Signals.exit_with_signal(signal) }
+
+  if state.app.save_failure is not none {
+    storage.save(folder, state.app.game) catch e {
+      fail Failure { message: "your latest moves weren't saved: {e}" }
+    }
+  }
+
   ending
 }
 
 fn main() -> u8 {
-  _ = cli.read<Options>("terraces") catch e { return cli.report(e) }
-  var app = App.new(Game.new(:petanu))
-  ending = run_on_screen(edit app) catch e {
-    return io.report(1, "terraces: can't use the terminal: {e}")
-  }
-
-  // Save the user's work however it ended, but act on what they chose only after a quit.
+  options = cli.read<Options>("terraces") catch e { return cli.report(e) }
+  ending = play(save_folder(options)) catch e { return io.report(1, "terraces: {e}") }
   match ending {
     :quit => 0
     :interrupted => 130  // as a shell reports Ctrl-C

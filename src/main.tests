@@ -1,38 +1,130 @@
-// These tests run the real main on a fake terminal. Time is simulated, so waiting takes no time.
-import sockets { FakeSignals }
-import system { FakeEnv, FakeLog, FakeStdin, FakeStdout }
-import unix { FakeTerminal }
-
-with Env = FakeEnv.new(),
-  Log = FakeLog.new(),
-  Signals = FakeSignals.new(),
-  Stdin = FakeStdin { input: [], stays_open: true },
-  Stdout, Console = FakeStdout.new(),
-  Terminal = FakeTerminal.new()
-
-test "q quits, and the terminal is put back" {
-  // If the q were lost, the program would rightly keep running.
-  run_as_written()
-  Stdin.after(1s, " ")
-  Stdin.after(2s, "q")
-  expect main() == 0 and Terminal.mode is :normal
-  expect Stdout.out.contains("Petanu")
+// These tests run the real main on a simulated machine, with a terminal and a disk.
+import json
+import extra/tui
+import server/scenarios {
+  CommandResult, HostProcess, becomes_true, main_host, read_file, run_command, start_command,
+  write_file,
 }
 
-test "Ctrl-C isn't a success" {
-  run_as_written()
-  Stdin.after(1s, "\x03")
-  expect main() == 130
+const save_file = "saves/campaign.json"
+
+fn screen(game: HostProcess) -> Text {
+  var pane = tui.Pane.new(80, 24, 0)
+  _ = pane.push(game.terminal_output().bytes)
+  pane.frame(0).text()
 }
 
-test "the terminal is put back after SIGTERM" {
-  run_as_written()  // If the signal were lost, the program would rightly keep running.
-  Signals.after(1s, :term)
-  _ = main()
-  expect Terminal.mode is :normal and Signals.exit_signal == :term
+// Types the keys, and waits for the screen to show the text.
+fn press(game: HostProcess, keys: Str, expected: Str) {
+  game.type_text(keys)
+  expect becomes_true(5s, () => screen(game).contains(expected))
 }
 
-test "it says so if there's no terminal" {
-  Terminal.attached = false
-  expect main() == 1 and Log.lines.any(line => line.contains("can't use the terminal"))
+fn start() -> HostProcess { start_command("--saves saves", has_terminal: true) }
+
+test "a campaign comes back as it was left, however the program ended" with scenarios {
+  scenarios.run(main, autostart: false, () => {
+    first = start()
+    press(first, "", "Valley 1 of 3")
+    press(first, "\r>>>y", "Year 1 in the Petanu")
+    press(first, "\r \tp3\x1b[A", "February, year 2")
+    left = screen(first)
+    match each(0..4) {
+      0 => first.type_text("q")
+      1 => first.type_text("\x03")
+      2 => first.signal(:term)
+      else => first.signal(:kill)
+    }
+
+    expect first.wait_for_exit(10s) is not none
+    second = start()
+    press(second, "", "February, year 2")
+    expect screen(second) == left and left.contains("4▲6") and left.contains("★L")
+  })
+}
+
+test "q is a success, and Ctrl-C isn't" with scenarios {
+  scenarios.run(main, autostart: false, () => {
+    (key, code) = each(("q", 0), ("\x03", 130))
+    game = start()
+    press(game, "", "Valley 1 of 3")
+    game.type_text(key)
+    expect game.wait_for_exit(1s) == code
+  })
+}
+
+test "a second copy can't play the same campaign" with scenarios {
+  scenarios.run(main, autostart: false, () => {
+    copies = [start(), start()]
+    expect becomes_true(1s, () => copies.count(game => game.exit_code() == 1) == 1)
+    for game in copies {
+      if game.exit_code() is none {
+        press(game, "\r ", "February")
+      } else {
+        expect game.terminal_output().contains("already being played")
+      }
+    }
+  })
+}
+
+test "a save that can't be read is left alone" with scenarios {
+  scenarios.run(main, autostart: false, () => {
+    damaged = each("", "shopping list", `{"chapter":"oos"}`)
+    write_file(save_file, damaged)
+    game = start()
+    expect game.wait_for_exit(1s) == 1 and game.terminal_output().contains("left as it is")
+    expect read_file(save_file) == damaged
+  })
+}
+
+test "a full disk is reported, and the moves are saved once there's room" with scenarios {
+  scenarios.run(main, autostart: false, () => {
+    game = start()
+    press(game, "\r ", "February")
+    main_host().edit_disk((edit disk) => disk.free_bytes = 0)
+    press(game, " ", "Not saved")
+
+    has_room = each(false, true)
+    if has_room {
+      main_host().edit_disk((edit disk) => disk.free_bytes = 1 << 30)
+    }
+
+    game.type_text("q")
+    expect game.wait_for_exit(1s) == if has_room { 0 } else { 1 }
+    expect game.terminal_output().contains("weren't saved") == not has_room
+    press(start(), "", if has_room { "March, year 1" } else { "February, year 1" })
+  })
+}
+
+test "a crash or a failing disk leaves a month that was really played" with scenarios {
+  scenarios.run(main, autostart: false, () => {
+    var played = Game.new(:petanu), saves = List<Text>()
+    for _ in 0..3 {
+      played.play_month()
+      saves.push(json.encode(played))
+    }
+
+    write_file(save_file, saves[0])
+    simulate(() => {
+      game = start()
+      game.type_text("  q")
+      _ = game.wait_for_exit(10s)
+    })
+
+    expect read_file(save_file) is some(saved) and saves.has(saved)
+  })
+}
+
+test "the campaign is kept under the home folder unless another is named" with scenarios {
+  scenarios.run(main, autostart: false, settings: ["HOME=/home/ayu"], () => {
+    press(start_command("", has_terminal: true), "\r ", "February")
+    expect read_file("/home/ayu/.local/share/terraces/campaign.json") is not none
+  })
+}
+
+test "it says so if there's no terminal" with scenarios {
+  scenarios.run(main, autostart: false, () => {
+    outcome = run_command("--saves saves")
+    expect outcome.exit_code == 1 and outcome.stderr.contains("can't use the terminal")
+  })
 }

@@ -70,6 +70,13 @@ pub fn show(edit app: App) {
     }
   }
 
+  if app.save_failure is some(reason) {
+    ui.overlay(
+      :top_right,
+      () => ui.label(" Not saved: {reason} ", style: palette.white.on(palette.alarm)),
+    )
+  }
+
   if is_typed('?') { app.page = :help }
   if is_typed('q') { ui.quit() }
 }

@@ -18,6 +18,7 @@ pub type Pledges = List<Calendar?>
 
 pub fn Year.first(chapter: Chapter, pledges: Pledges) -> Year {
   claim result.honors(pledges)
+  claim result.persuaded() <= pledges.count(pledge => pledge is not none)
 
   villages = chapter.valley().villages
   Year {
@@ -87,6 +88,7 @@ pub fn Year.following(self, valley: Valley, pledges: Pledges) -> Year {
   claim result.farms.size == @farms.size
   claim result.follows(self, valley)
   claim result.honors(pledges)
+  claim result.persuaded() <= pledges.count(pledge => pledge is not none)
 
   Year {
     farms: List.filled_by(@farms.size, at => Farm {
@@ -101,7 +103,7 @@ fn pledged(pledges: Pledges, village: Size) -> Plan? {
 }
 
 // Every village that wasn't persuaded followed its best neighbor of the year before.
-pub spec fn Year.follows(self, before: Year, valley: Valley) -> Bool {
+pub fn Year.follows(self, before: Year, valley: Valley) -> Bool {
   every at, farm in @farms {
     farm.plan.reason is :persuaded
       or imitation.follows_best_neighbor(
@@ -113,13 +115,13 @@ pub spec fn Year.follows(self, before: Year, valley: Valley) -> Bool {
 }
 
 // The villages that were persuaded are those that gave a pledge, and each plants as it promised.
-pub spec fn Year.honors(self, pledges: Pledges) -> Bool {
+pub fn Year.honors(self, pledges: Pledges) -> Bool {
   every at, farm in @farms {
     pledges[at] == if farm.plan.reason is :persuaded { farm.plan.calendar } else { none }
   }
 }
 
-pub spec fn Year.persuaded(self) -> Int { @farms.count(farm => farm.plan.reason is :persuaded) }
+pub fn Year.persuaded(self) -> Size { @farms.count(farm => farm.plan.reason is :persuaded) }
 
 pub spec fn Year.has_plans_of(self, other: Year) -> Bool {
   @farms.size == other.farms.size and every at, farm in @farms { farm.plan == other.farms[at].plan }

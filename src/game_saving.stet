@@ -1,0 +1,65 @@
+// How a game is written in a save, and checked when it's read back.
+part of game
+
+pub data Saved {
+  chapter: Chapter,
+  past: List<Year>,
+  current: Year,
+  month: Month,
+  shares: List<Share>,
+  pledges: Pledges,
+}
+
+pub Game is Json { is_saved = true }
+
+pub Game is StandIn {
+  rejection = "isn't a game that could have been played"
+
+  fn stand_in(self) -> Saved {
+    Saved {
+      chapter: @chapter,
+      past: @past,
+      current: @current,
+      month: @month,
+      shares: @shares,
+      pledges: @pledges,
+    }
+  }
+
+  fn from_stand_in(take saved: Saved) -> Game? {
+    if not (saved.fits_valley() and saved.keeps_rules()) { return none }
+
+    Saved { chapter, past, current, month, shares, pledges } = take saved
+    game = Game { chapter, past, current, month, shares, pledges }
+    if game.is_within_reach() { game } else { none }
+  }
+}
+
+fn Saved.fits_valley(self) -> Bool {
+  valley = @chapter.valley()
+  @shares.size == valley.weirs.size
+    and @pledges.size == valley.villages.size
+    and @current.farms.size == valley.villages.size
+    and @past.all(year => year.farms.size == valley.villages.size)
+}
+
+fn Saved.keeps_rules(self) -> Bool {
+  valley = @chapter.valley()
+  @pledges.count(pledge => pledge is not none) <= pledges_a_year
+    and @current.persuaded() <= pledges_a_year
+    and @past.all(year => year.persuaded() <= pledges_a_year)
+    and (@month > 0 or @current.honors(@pledges))
+    and every at in 1..@past.size { @past[at].follows(@past[at - 1], valley) }
+    and (@past.last() is not some(before) or @current.follows(before, valley))
+}
+
+// Rules out the other things that play never leads to, and that the screen couldn't explain.
+fn Game.is_within_reach(self) -> Bool {
+  most_planted = Calendar.nonstop.crops * troubles.fertilized_crop
+  @past.size <= @chapter.years
+    and @festivals() <= @chapter.goal().festivals
+    and @year(0).farms.all(farm => farm.plan.reason is :tradition | :persuaded)
+    and (@past + [@current]).all(
+      year => year.farms.all(farm => farm.crop.planted() <= most_planted)
+    )
+}
