@@ -21,9 +21,9 @@ pub fn Chapter.valley(self) -> read Valley {
 
 pub fn Chapter.goal(self) -> Goal {
   match self {
-    :petanu => Goal { average: 165, poorest: 120, festivals: 4 }
-    :oos => Goal { average: 165, poorest: 120, festivals: 5 }
-    :ayung => Goal { average: 150, poorest: 100, festivals: 4 }
+    :petanu => Goal { average: 155, poorest: 110, festivals: 4 }
+    :oos => Goal { average: 165, poorest: 120, festivals: 4 }
+    :ayung => Goal { average: 150, poorest: 100, festivals: 3 }
   }
 }
 

@@ -63,10 +63,10 @@ test "a village that's released goes back to the neighbor that it would have cop
   expect game == left_alone
 }
 
-// Does well enough in the first valley that the game goes on into its years of trouble.
+// Shares out the first valley's water, and starts bringing its villages into step.
 fn keep_in_step(edit game: Game) {
   share_by_fields(edit game)
-  expect game.persuade(0, :middle) and game.persuade(4, :middle) and game.persuade(6, :middle)
+  expect game.persuade(0, :middle) and game.persuade(1, :middle) and game.persuade(4, :middle)
 }
 
 test "an outbreak strikes its village in March" {
@@ -92,6 +92,13 @@ test "a drought lowers the river for just its year" {
 test "every valley can be won" {
   var game = Game.new(each(Chapter.all))
   play_to_end(edit game)
+  expect game.status() is :won
+}
+
+test "the first valley is won by just following its briefing" {
+  var game = Game.new(:petanu)
+  keep_in_step(edit game)
+  while game.status() is :playing { game.play_month() }
   expect game.status() is :won
 }
 
