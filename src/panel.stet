@@ -5,7 +5,7 @@ import ./calendar { Calendar, month_names }
 import ./game { Game }
 import ./palette { bad, faint, plain, run, strong }
 import ./pests
-import ./river { Flow }
+import ./river { Flow, Gauge }
 import ./words
 import ./year { Year }
 
@@ -47,11 +47,7 @@ fn show_village(game: Game, at: Size) {
     run("  {village.fields} fields, {farm.plan.calendar.stage(game.month).name}"),
   ])
   line([
-    run("Water "),
-    run(
-      "{gauge.taken} of {gauge.stop.need}",
-      if gauge.taken < gauge.stop.need { bad } else { plain },
-    ),
+    water_supply(gauge),
     run("  Pests "),
     run(words.pest_level(farm.pests), if farm.pests >= pests.serious { bad } else { plain }),
   ])
@@ -72,6 +68,14 @@ fn show_village(game: Game, at: Size) {
   line([run("shortages".pad_end(label_width), faint)] + dry_months(game, village.site))
   ui.label("Neighbors", style: faint)
   for neighbor in village.neighbors { show_calendar(game, game.current, last_year, neighbor) }
+}
+
+fn water_supply(gauge: Gauge) -> Run {
+  if gauge.stop.need == 0 { return run("Needs no water") }
+  run(
+    "Water {gauge.taken} of {gauge.stop.need}",
+    if gauge.taken < gauge.stop.need { bad } else { plain },
+  )
 }
 
 fn show_past_village(game: Game, year: Size, at: Size) {

@@ -35,7 +35,8 @@ test "Space plays a month, and the terraces flood, ripen and lie fallow" {
 
 test "a screen of any size can be drawn" {
   var app = playing(each(Chapter.all))
-  expect press(edit app, " ", (each(0, 1, 9, 31, 45), each(0, 1, 5, 12))) succeeds
+  size = (each(0, 1, 9, 31, 45), each(0, 1, 5, 12))
+  expect press(edit app, "g?\r\tp1{whole_year}h\rr\r[mmn", size) succeeds
 }
 
 // Returns the panel's words, with its line breaks as spaces.
@@ -70,6 +71,7 @@ test "a weir turns a tenth at a time, as far as closing a branch" {
 test "water that's sent one way is missing the other way" {
   expect screen_after("\t").contains("Sebatu  12 fields, flooded")
   expect screen_after("\t").contains("Water 48 of 48")
+  expect screen_after("\t\t").contains("Needs no water")
   expect screen_after(">>>>>>\t").contains("Water 30 of 48")
 }
 
