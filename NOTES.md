@@ -16,3 +16,18 @@
 5. Neighbors who rest their fields together starve the pests.
 6. My campaign comes back as I left it, and a save that can't be read is never overwritten.
 7. Every valley can be won, and none is won by doing nothing.
+
+## Other rules
+- A pledge made before January is played counts for that year, and any later one for the next. It
+  can be changed or withdrawn until then, and binds the village for one year.
+- A pledge to keep the same calendar uses up a persuasion too. Unused ones don't carry over.
+- All villages copy at once, from the year just ended, so an example travels one neighbor a year.
+- Harvests are compared as the whole baskets per field that the screen shows, fertilizer included.
+- A levy lowers only the valley's average, and never a village's own harvest.
+- The lake is the only source of water. Rain on the map is scenery, and unused water runs to the sea.
+- A weir is set in tenths. A measure that can't be divided goes east.
+- Nothing is random. A valley brings the same troubles each time, and announces them a year ahead.
+- A valley ends as soon as it's won, or too few years are left to win it. A lost one can be retried.
+- Only the current valley's history is kept. Starting a new game asks first, and can't be undone.
+- If a move can't be saved, the screen says so and play goes on. The save is tried again at the next
+  move and on quitting, and the exit code is 1 if it still fails.
