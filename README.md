@@ -39,8 +39,8 @@ These hold for every call that returns.
   best neighbor who harvested strictly more, or keeps its own if none did. The neighbor and harvest
   that are recorded as the reason are that neighbor's. Who is whose neighbor, looking up their
   harvests and putting the reason into words are only tested.
-- **Persuasion.** At most three villages are persuaded in a year, and a pledge is refused only if
-  three others have been given. A persuaded village plants as it pledged, and no calendar changes
+- **Persuasion.** At most three villages are persuaded in a year, and a village refuses only if
+  three others have pledged. A persuaded village plants as it pledged, and no calendar changes
   once its year has begun.
 - **Pests.** If a village and all its neighbors rest, a month leaves it at most a fifth of the worst
   infestation among them, or the 1% that always survives. Passing the right neighbors is only tested.
