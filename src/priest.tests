@@ -1,6 +1,7 @@
 // A temple priest for tests, who plays as a careful person might. He sets each weir once, by the
 // fields below it, and picks his pledges one at a time, by looking two years ahead.
 import ./calendar { Calendar }
+import ./chapter { Chapter }
 import ./game { Game, pledges_a_year }
 
 pub fn finish_year(edit game: Game) {
@@ -49,4 +50,27 @@ pub fn play_to_end(edit game: Game) {
     for _ in 0..pledges_a_year { add_best_pledge(edit game) }
     finish_year(edit game)
   }
+}
+
+// Returns a game as it stands before each month of all its valley's years, and then at its end.
+// One festival short of winning, the priest turns the weirs badly, so that no year is left out.
+pub fn every_month(chapter: Chapter) -> List<Game> {
+  var game = Game.new(chapter), games = List<Game>()
+  share_by_fields(edit game)
+  for _ in 0..chapter.years {
+    if game.festivals() < chapter.goal().festivals - 1 {
+      for _ in 0..pledges_a_year { add_best_pledge(edit game) }
+    } else {
+      for weir in 0..game.shares.size {
+        game.set_share(weir, if weir % 2 == 0 { 2 } else { 9 })
+      }
+    }
+
+    for _ in 0..12 {
+      games.push(game)
+      game.play_month()
+    }
+  }
+
+  games + [game]
 }

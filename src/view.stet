@@ -137,17 +137,26 @@ fn show_heading(game: Game, past_year: Size?) {
     ),
   ])
 
+  ui.with_size(height: :fixed(1), (columns, _) => {
+    full = outlook(game, past_year, "Next year")
+    fits = full.sum(part => part.text.char_count()) <= columns
+    line(if fits { full } else { outlook(game, past_year, "Next") })
+  })
+}
+
+// The troubles of the year on the map, and of the next if that's still to come.
+fn outlook(game: Game, past_year: Size?, next_title: Str) -> List<Run> {
   year = past_year else game.past.size
-  var outlook = forecast(game, year, if past_year is none { "Now" } else { "Then" })
+  var runs = forecast(game, year, if past_year is none { "Now" } else { "Then" })
   if game.troubles(year).quota > 0 {
-    outlook.push(run(" (has {game.year(year).planting(:nonstop)})"))
+    runs.push(run(" (has {game.year(year).planting(:nonstop)})"))
   }
 
   if past_year is none and year + 1 < game.chapter.years {
-    outlook += forecast(game, year + 1, "  Next year")
+    runs += forecast(game, year + 1, "  {next_title}")
   }
 
-  line(outlook)
+  runs
 }
 
 fn forecast(game: Game, year: Size, title: Str) -> List<Run> {

@@ -1,13 +1,6 @@
-// A Session runs the view with no terminal.
 import ./chapter { Chapter }
 import ./priest
-
-// Returns the text on the screen after these keys are typed.
-fn press(edit app: App, keys: Str, size: (Int, Int) = (80, 24)) -> Text {
-  var session = ui.Session.new(size)
-  session.send_keys(keys, uses_alt: false)
-  session.render((edit provider) => with ui.View = edit provider { show(edit app) }).text()
-}
+import ./screens { panel_words, press }
 
 // Twelve months, and Enter to close the report.
 const whole_year = "            \r"
@@ -37,13 +30,6 @@ test "a screen of any size can be drawn" {
   var app = playing(each(Chapter.all))
   size = (each(0, 1, 9, 31, 45), each(0, 1, 5, 12))
   expect press(edit app, "g?\r\tp1{whole_year}h\rr\r[mmn", size) succeeds
-}
-
-// Returns the panel's words, with its line breaks as spaces.
-fn panel_words(screen: Str) -> Text {
-  rows = screen.lines()
-    .map(row => row.char_list().last_items(max(row.char_count() - 51, 0)).map(c => "{c}").join(""))
-  rows.join(" ").words().list().join(" ")
 }
 
 test "the arrows reach every village and weir" {
@@ -180,6 +166,26 @@ test "troubles are announced a year ahead" {
   expect screen_after(whole_year).contains("Now: calm  Next year: March outbreak at Pejeng")
   var app = playing(:ayung)
   expect press(edit app, "").contains("Now: quota of 3 Nonstop (has 11)")
+}
+
+test "both years' troubles are shown in full, even the longest" {
+  var app = App.new(priest.every_month(:ayung)[7 * 12])
+  (columns, title) = each((80, "Next"), (84, "Next"), (85, "Next year"))
+  expect press(edit app, "", (columns, 24)).lines()[1]
+    == "Now: drought, 25% less water  {title}: March outbreak at Petang, quota of 1 Nonstop"
+}
+
+test "the map and every panel fit on 80 by 24, in every year of every valley" {
+  for game in priest.every_month(each(Chapter.all)) {
+    // A weir's panel is longest in January, and a village's once it has pledged for next year.
+    if game.month > 1 { continue }
+    for selected, site in game.valley().sites {
+      if (site.place is :weir(_)) != (game.month == 0) { continue }
+      var app = App { game, selected }
+      if site.place is :village(at) { expect app.game.persuade(at, :nonstop) }
+      expect not press(edit app, "").contains("…")
+    }
+  }
 }
 
 test "the reports and history of a whole game fit on 80 by 24" {
