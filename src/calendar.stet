@@ -3,6 +3,9 @@
 // 0 is January.
 pub type Month = Int where 0 <= it <= 11
 
+// How many of a year's months have been played.
+pub type Elapsed = Int where 0 <= it <= 12
+
 pub const month_names: [Str; 12] = [
   "January", "February", "March", "April", "May", "June",
   "July", "August", "September", "October", "November", "December",
@@ -42,3 +45,10 @@ pub fn Calendar.stage(self, month: Month) -> Stage {
     else => :fallow
   }
 }
+
+pub fn Calendar.planted_within(self, months: Elapsed) -> Size {
+  min(max(months - @first_planting, 0).ceil_div(@months_apart), @crops)
+}
+
+// A crop is reaped three months after the one in which it's planted.
+pub fn Calendar.reaped_within(self, months: Elapsed) -> Size { @planted_within(max(months - 3, 0)) }

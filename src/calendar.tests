@@ -13,3 +13,10 @@ expect pattern(:middle) == ".fghr..fghr."
 expect pattern(:late) == "..fghr..fghr"
 expect pattern(:rains) == "fghrfghr...."
 expect pattern(:nonstop) == "fghrfghrfghr"
+
+test "crops count as planted once they've flooded, and as reaped once they've been ripe" {
+  (calendar, months) = (each(Calendar.all), each(0..13))
+  played = pattern(calendar).first_bytes(months)
+  expect calendar.planted_within(months) == played.count("f")
+  expect calendar.reaped_within(months) == played.count("r")
+}

@@ -28,7 +28,7 @@ pub fn Chapter.goal(self) -> Goal {
 }
 
 // Years are counted from 0.
-pub table troubles(chapter: Chapter, year: Size) -> Troubles {
+pub table troubles_in(chapter: Chapter, year: Size) -> Troubles {
   :petanu | 2      => Troubles { outbreak: "Pejeng" }
   :petanu | 3      => Troubles { drought_percent: 15 }
   :oos    | 2      => Troubles { drought_percent: 20 }

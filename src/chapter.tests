@@ -33,7 +33,7 @@ test "a branch waters every village below it" {
 test "every outbreak is at one of its valley's villages" {
   chapter = each(Chapter.all)
   for year in 0..chapter.years {
-    name = troubles(chapter, year).outbreak else continue
+    name = troubles_in(chapter, year).outbreak else continue
     expect chapter.valley().villages.any(own => own.name == name)
   }
 }

@@ -3,7 +3,7 @@ part game_saving
 
 import json { Json }
 import ./calendar { Calendar, Month }
-import ./chapter { Chapter }
+import ./chapter { Chapter, troubles_in }
 import ./river { Flow, Share }
 import ./troubles { Troubles }
 import ./valley { Valley }
@@ -36,6 +36,15 @@ pub type Game {
   // All the others have followed their best neighbors, in every year but the first.
   claim every at in 1..@past.size { @past[at].follows(@past[at - 1], @chapter.valley()) }
   claim if @past.last() is some(before) { @current.follows(before, @chapter.valley()) }
+  claim (@past.first() else @current).keeps_tradition(@chapter.valley())
+
+  // No village has more rice, or less, than its calendar has planted so far.
+  claim @current.is_grown_for(@month, troubles_in(@chapter, @past.size))
+  claim every at, year in @past { year.is_grown_for(12, troubles_in(@chapter, at)) }
+
+  // Play stops at the valley's last year, or at the festival that wins it.
+  claim @past.size <= @chapter.years
+  claim festivals(@chapter, @past) <= @chapter.goal().festivals
 
 pub fn Game.new(chapter: Chapter) -> Game {
   valley = chapter.valley()
@@ -57,7 +66,7 @@ pub fn Game.switched_to_copy(self, year: Size, village: Size) -> Size? {
   if best.calendar == @past[year - 1].farms[village].plan.calendar { none } else { best.village }
 }
 
-pub fn Game.troubles(self, year: Size) -> Troubles { chapter.troubles(@chapter, year) }
+pub fn Game.troubles(self, year: Size) -> Troubles { troubles_in(@chapter, year) }
 
 pub fn Game.set_share(edit self, weir: Size, share: Share) { @shares[weir] = share }
 
@@ -111,10 +120,26 @@ pub fn Game.verdict(self, year: Size) -> Verdict {
   Verdict.new(@past[year], @valley(), @troubles(year))
 }
 
-pub fn Game.had_festival(self, year: Size) -> Bool { @verdict(year).is_festival(@chapter.goal()) }
+pub fn Game.had_festival(self, year: Size) -> Bool { earned_festival(@chapter, year, @past[year]) }
 
-pub fn Game.festivals(self) -> Size {
-  List.filled_by(@past.size, year => @had_festival(year)).count(had_one => had_one)
+pub fn Game.festivals(self) -> Size { festivals(@chapter, @past) }
+
+fn festivals(chapter: Chapter, past: [Year]) -> Size {
+  List
+    .filled_by(past.size, year => earned_festival(chapter, year, past[year]))
+    .count(earned => earned)
+}
+
+proof fn one_festival_a_year(chapter: Chapter, before: [Year], after: [Year]) {
+  require after.size == before.size + 1 and before.is_prefix_of(after)
+
+  claim if festivals(chapter, before) returns had and festivals(chapter, after) returns has {
+    has <= had + 1
+  }
+}
+
+fn earned_festival(chapter: Chapter, year: Size, record: Year) -> Bool {
+  Verdict.new(record, chapter.valley(), troubles_in(chapter, year)).is_festival(chapter.goal())
 }
 
 pub type Status = playing | won | lost
@@ -152,6 +177,7 @@ pub fn Game.play_month(edit self) {
     @month += 1
   } else {
     @past.push(@current)
+    proof one_festival_a_year(@chapter, old @past, @past)
     @current = new_year(@chapter, @past, @pledges)
     @month = 0
   }

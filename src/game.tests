@@ -1,4 +1,5 @@
-import ./priest { finish_year, play_to_end, share_by_fields }
+import ./crop { Crop }
+import ./priest { every_month, finish_year, play_to_end, share_by_fields }
 
 test "twelve months make a year, in which every planted basket is accounted for" {
   var game = Game.new(:petanu)
@@ -145,6 +146,12 @@ test "a game that has been won can be saved and read back" {
   expect json.try_decode<Game>(json.encode(game)) == game
 }
 
+test "a game can be saved and read back in every month of every year" {
+  for game in every_month(each(Chapter.all)) {
+    expect json.try_decode<Game>(json.encode(game)) == game
+  }
+}
+
 test "what the villages take and the sea gets is what the lake gave" (
   chapter: Chapter,
   moves: List<Move>,
@@ -171,6 +178,43 @@ test "a save that breaks the rules is refused" {
     5 => saved.past[0].farms[0].plan.reason = :unbeaten
     6 => saved.current.farms[0].crop.standing = 65_535
     else => saved.past.clear()
+  }
+
+  expect Game.from_stand_in(saved) is none
+}
+
+// Sebatu plants Middle, so in February it's bare, and in March its first crop is standing.
+test "a save with rice that couldn't have grown by its month is refused" {
+  games = every_month(:petanu)
+  (month, rice) = each(
+    (12, Crop { lost_to_pests: 1 }),
+    (13, Crop { harvested: 200 }),
+    (14, Crop { standing: 100, harvested: 200 }),
+    (14, Crop { harvested: 100 }),
+    (14, Crop { standing: 101 }),
+    (14, Crop { standing: 99 }),
+    (17, Crop { standing: 100 }),
+    (20, Crop { standing: 99, harvested: 101 }),
+    (20, Crop { standing: 101, harvested: 99 }),
+  )
+  var saved = games[month].stand_in()
+  sebatu = saved.current.farms[0].plan.calendar
+  expect sebatu is :middle and Game.from_stand_in(saved) is not none
+  saved.current.farms[0].crop = rice
+  expect Game.from_stand_in(saved) is none
+}
+
+test "a save with a past that couldn't have happened is refused" {
+  var game = Game.new(:petanu)
+  finish_year(edit game)
+  var saved = game.stand_in()
+  match each(0..3) {
+    0 => saved.past[0].farms[0].crop.lost_to_thirst += 1
+    1 => saved.past[0].farms[0].crop.lost_to_pests -= 1
+    else => {
+      saved = Game.new(:petanu).stand_in()
+      saved.current.farms[0].plan.calendar = :late
+    }
   }
 
   expect Game.from_stand_in(saved) is none

@@ -27,12 +27,16 @@ pub Game is StandIn {
   }
 
   fn from_stand_in(take saved: Saved) -> Game? {
-    if not (saved.fits_valley() and saved.keeps_rules()) { return none }
+    if not (saved.fits_valley() and saved.keeps_rules() and saved.is_within_reach()) { return none }
 
     Saved { chapter, past, current, month, shares, pledges } = take saved
-    game = Game { chapter, past, current, month, shares, pledges }
-    if game.is_within_reach() { game } else { none }
+    Game { chapter, past, current, month, shares, pledges }
   }
+}
+
+// No game is refused when it's read back, whether it was begun here or loaded from any save.
+pub proof fn every_game_is_accepted(game: Game) {
+  claim if Game.from_stand_in(game.stand_in()) returns loaded { loaded == game }
 }
 
 fn Saved.fits_valley(self) -> Bool {
@@ -54,12 +58,10 @@ fn Saved.keeps_rules(self) -> Bool {
 }
 
 // Rules out the other things that play never leads to, and that the screen couldn't explain.
-fn Game.is_within_reach(self) -> Bool {
-  most_planted = Calendar.nonstop.crops * troubles.fertilized_crop
+fn Saved.is_within_reach(self) -> Bool {
   @past.size <= @chapter.years
-    and @festivals() <= @chapter.goal().festivals
-    and @year(0).farms.all(farm => farm.plan.reason is :tradition | :persuaded)
-    and (@past + [@current]).all(
-      year => year.farms.all(farm => farm.crop.planted() <= most_planted)
-    )
+    and (@past.first() else @current).keeps_tradition(@chapter.valley())
+    and @current.is_grown_for(@month, troubles_in(@chapter, @past.size))
+    and every at, year in @past { year.is_grown_for(12, troubles_in(@chapter, at)) }
+    and festivals(@chapter, @past) <= @chapter.goal().festivals
 }

@@ -1,5 +1,5 @@
 // A year's farming in every village of a valley.
-import ./calendar { Calendar, Month }
+import ./calendar { Calendar, Elapsed, Month }
 import ./chapter { Chapter }
 import ./crop { Conditions, Crop }
 import ./imitation { Example, Plan }
@@ -17,6 +17,8 @@ pub data Year { farms: List<Farm> }
 pub type Pledges = List<Calendar?>
 
 pub fn Year.first(chapter: Chapter, pledges: Pledges) -> Year {
+  claim result.keeps_tradition(chapter.valley())
+  claim result.farms.all(farm => farm.crop == Crop {})
   claim result.honors(pledges)
   claim result.persuaded() <= pledges.count(pledge => pledge is not none)
 
@@ -45,11 +47,21 @@ pub fn Year.flow(self, valley: Valley, from_lake: Size, shares: [Share], month: 
 
 // Grows the rice on the water that reached it, and then lets the pests breed and spread.
 pub fn Year.work(edit self, valley: Valley, troubles: Troubles, month: Month, flow: Flow) {
+  require @farms.size == valley.villages.size
+
   claim @has_plans_of(old self)
+  claim if (old self).is_grown_for(month, troubles) { @is_grown_for(month + 1, troubles) }
 
   habitats =
     @farms.map(farm => Habitat { pests: farm.pests, stage: farm.plan.calendar.stage(month) })
   for at, village in valley.villages {
+    invariant every later in at..@farms.size { @farms[later] == (old @farms)[later] }
+    invariant every done in 0..at {
+      if (old @farms)[done].is_grown_for(month, troubles) {
+        @farms[done].is_grown_for(month + 1, troubles)
+      }
+    }
+
     edit farm = @farms[at]
     gauge = flow.gauges[village.site]
     farm.crop.grow(Conditions {
@@ -87,6 +99,10 @@ pub fn Year.neighbors_of(self, valley: Valley, village: Size) -> List<Example> {
 pub fn Year.following(self, valley: Valley, pledges: Pledges) -> Year {
   claim result.farms.size == @farms.size
   claim result.follows(self, valley)
+
+  // The fields start empty, and the pests stay.
+  claim every at, farm in result.farms { farm.crop == Crop {} and farm.pests == @farms[at].pests }
+
   claim result.honors(pledges)
   claim result.persuaded() <= pledges.count(pledge => pledge is not none)
 
@@ -118,6 +134,27 @@ pub fn Year.follows(self, before: Year, valley: Valley) -> Bool {
 pub fn Year.honors(self, pledges: Pledges) -> Bool {
   every at, farm in @farms {
     pledges[at] == if farm.plan.reason is :persuaded { farm.plan.calendar } else { none }
+  }
+}
+
+// Each village has just the baskets that its calendar plants in this many months, and has harvested
+// none that weren't ripe.
+pub fn Year.is_grown_for(self, months: Elapsed, troubles: Troubles) -> Bool {
+  @farms.all(farm => farm.is_grown_for(months, troubles))
+}
+
+fn Farm.is_grown_for(self, months: Elapsed, troubles: Troubles) -> Bool {
+  calendar = @plan.calendar
+  planted = calendar.planted_within(months) * troubles.potential(calendar)
+  reaped = calendar.reaped_within(months) * troubles.potential(calendar)
+  @crop.planted() == planted and @crop.harvested <= reaped and @crop.standing <= planted - reaped
+}
+
+// Every village that wasn't persuaded plants as it always has, as in a valley's first year.
+pub fn Year.keeps_tradition(self, valley: Valley) -> Bool {
+  every at, farm in @farms {
+    farm.plan.reason is :persuaded
+      or farm.plan == Plan { calendar: valley.villages[at].first_calendar, reason: :tradition }
   }
 }
 
