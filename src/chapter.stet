@@ -12,6 +12,8 @@ pub table Chapter | title: Str | lake: Size | first_pests: Pests | years: Size {
 }
 
 pub fn Chapter.valley(self) -> read Valley {
+  claim result.is_sound() by { prove are_valleys_sound }
+
   match self {
     :petanu => petanu_valley
     :oos => oos_valley
@@ -43,6 +45,9 @@ pub table troubles_in(chapter: Chapter, year: Size) -> Troubles {
   :ayung  | 8      => Troubles { outbreak: "Petang", quota: 1 }
   _       | _      => Troubles {}
 }
+
+const are_valleys_sound =
+  petanu_valley.is_sound() and oos_valley.is_sound() and ayung_valley.is_sound()
 
 const petanu_valley = Valley.new(
   [

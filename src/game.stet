@@ -68,7 +68,11 @@ pub fn Game.switched_to_copy(self, year: Size, village: Size) -> Size? {
 
 pub fn Game.troubles(self, year: Size) -> Troubles { troubles_in(@chapter, year) }
 
-pub fn Game.set_share(edit self, weir: Size, share: Share) { @shares[weir] = share }
+pub fn Game.set_share(edit self, weir: Size, share: Share) {
+  claim self == Game { ..old self, shares: (old @shares).with_item_at(weir, share) }
+
+  @shares[weir] = share
+}
 
 // The year for which pledges are being taken.
 pub fn Game.pledge_year(self) -> Size {
@@ -108,6 +112,9 @@ fn new_year(chapter: Chapter, past: [Year], pledges: Pledges) -> Year {
 
 // Returns where the water goes in a month of this year, if the weirs stay as they are.
 pub fn Game.flow(self, month: Month) -> Flow {
+  claim result.comes_from(troubles_in(@chapter, @past.size).water_from_lake(@chapter.lake, month))
+  claim @current.is_served_by(result, @chapter.valley(), @shares, month)
+
   @current.flow(
     @valley(),
     @troubles(@past.size).water_from_lake(@chapter.lake, month),

@@ -19,6 +19,15 @@ pub fn runs_downhill(stops: [Stop]) -> Bool {
   }
 }
 
+// The flow is the lake's water, and no other.
+pub spec fn Flow.comes_from(self, from_lake: Int) -> Bool {
+  every gauge in @gauges { is_fair(gauge) }
+    and every at, gauge in @gauges {
+      gauge.arriving == sent_to(@gauges[..at], at) + if at == 0 { from_lake } else { 0 }
+    }
+    and @gauges.sum(gauge => gauge.taken) + @to_sea == from_lake
+}
+
 // Returns all the water that these stops send straight to a position.
 spec fn sent_to(gauges: [Gauge], position: Int) -> Int {
   gauges.sum(

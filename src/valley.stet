@@ -120,3 +120,14 @@ pub fn Valley.villages_from(self, position: Size) -> List<Size> {
 pub fn Valley.village_named(self, name: Str) -> Size {
   @villages.find_where(village => village.name == name) else panic("there's no such village")
 }
+
+// Every village and weir has one site of its own, and there are no other sites.
+pub fn Valley.is_sound(self) -> Bool {
+  @sites.size == @villages.size + @weirs.size
+    and every at, village in @villages {
+      village.site < @sites.size and @sites[village.site].place == :village(at)
+    }
+    and every at, weir in @weirs {
+      weir.site < @sites.size and @sites[weir.site].place == :weir(at)
+    }
+}

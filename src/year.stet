@@ -34,6 +34,12 @@ pub fn Year.first(chapter: Chapter, pledges: Pledges) -> Year {
 
 // Returns where the water goes in a month, with the weirs set to these shares.
 pub fn Year.flow(self, valley: Valley, from_lake: Size, shares: [Share], month: Month) -> Flow {
+  proved require valley.is_sound()
+  require @farms.size == valley.villages.size, shares.size == valley.weirs.size
+
+  claim result.comes_from(from_lake)
+  claim @is_served_by(result, valley, shares, month)
+
   stops = valley.sites.map(site => match site.place {
     :village(at) => {
       need = valley.villages[at].fields * @farms[at].plan.calendar.stage(month).water_per_field
@@ -162,4 +168,26 @@ pub fn Year.persuaded(self) -> Size { @farms.count(farm => farm.plan.reason is :
 
 pub spec fn Year.has_plans_of(self, other: Year) -> Bool {
   @farms.size == other.farms.size and every at, farm in @farms { farm.plan == other.farms[at].plan }
+}
+
+// The flow follows the valley's river. Each village asks for what its fields need in this month,
+// and each weir takes nothing and divides as it's set.
+pub spec fn Year.is_served_by(
+  self,
+  flow: Flow,
+  valley: Valley,
+  shares: [Share],
+  month: Month,
+) -> Bool {
+  flow.gauges.size == valley.sites.size
+    and every at, site in valley.sites {
+      flow.gauges[at].stop.west == site.west and flow.gauges[at].stop.east == site.east
+    }
+    and every at, village in valley.villages {
+      flow.gauges[village.site].stop.need
+        == village.fields * @farms[at].plan.calendar.stage(month).water_per_field
+    }
+    and every at, weir in valley.weirs {
+      flow.gauges[weir.site].stop.need == 0 and flow.gauges[weir.site].stop.share == shares[at]
+    }
 }
