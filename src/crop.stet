@@ -38,7 +38,43 @@ pub fn Crop.planted(self) -> Int {
   Int(@standing) + @harvested + @lost_to_thirst + @lost_to_pests
 }
 
+// What a month does to a crop. Thirst takes its share by how much water was missing, the pests take
+// theirs of what's left, and the rest stands until it's ripe.
+pub spec fn Crop.has_grown(
+  self,
+  before: Crop,
+  stage: Stage,
+  potential: Int,
+  needed: Int,
+  taken: Int,
+  pests: Int,
+) -> Bool {
+  sown = before.standing + if stage is :flooded { potential } else { 0 }
+  withered = if needed <= 0 {
+    0
+  } else {
+    min(lost_when_dry(stage) * (needed - taken) / needed, sown)
+  }
+
+  eaten = (sown - withered) * pests * eaten_percent / (plague * 100)
+  left = sown - withered - eaten
+
+  @lost_to_thirst == before.lost_to_thirst + withered
+    and @lost_to_pests == before.lost_to_pests + eaten
+    and @harvested == before.harvested + (if stage is :ripe { left } else { 0 })
+    and @standing == if stage is :ripe { 0 } else { left }
+}
+
 pub fn Crop.grow(edit self, month: Conditions) {
+  claim @has_grown(
+    old self,
+    month.stage,
+    month.potential,
+    month.water_needed,
+    month.water_taken,
+    month.pests,
+  )
+
   // Every basket that's planted is standing, harvested or put down to a cause.
   claim @planted()
     == (old self).planted() + if month.stage is :flooded { month.potential } else { 0 }

@@ -176,6 +176,25 @@ pub fn Game.play_month(edit self) {
     and played.has_plans_of(old @current)
   claim if old @month > 0 { @pledges == old @pledges }
 
+  // The rice grows on the water that the screen showed for this month.
+  spec start = old self
+  claim @year(start.past.size).has_grown(
+    start.current,
+    @valley(),
+    @troubles(start.past.size),
+    start.month,
+    start.flow(start.month),
+  )
+
+  // Water that doesn't arrive is missed: growing rice that gets none loses 30 baskets, or dies.
+  claim every at, village in @valley().villages {
+    (before, after) = (start.current.farms[at], @year(start.past.size).farms[at])
+    gauge = start.flow(start.month).gauges[village.site]
+    if gauge.stop.need > 0 and gauge.arriving == 0 {
+      after.crop.lost_to_thirst >= before.crop.lost_to_thirst + 30 or after.crop.standing == 0
+    }
+  }
+
   (troubles, flow) = (@troubles(@past.size), @flow(@month))
   @current.work(@chapter.valley(), troubles, @month, flow)
   if @month == 0 { @pledges = List.filled(@pledges.size, none) }

@@ -4,7 +4,7 @@ import ./chapter { Chapter }
 import ./crop { Conditions, Crop }
 import ./imitation { Example, Plan }
 import ./pests { Habitat, Pests }
-import ./river { Flow, Share, Stop }
+import ./river { Flow, Gauge, Share, Stop }
 import ./troubles { Troubles, outbreak_month }
 import ./valley { Valley }
 
@@ -56,12 +56,22 @@ pub fn Year.work(edit self, valley: Valley, troubles: Troubles, month: Month, fl
   require @farms.size == valley.villages.size
 
   claim @has_plans_of(old self)
+  claim @has_grown(old self, valley, troubles, month, flow)
   claim if (old self).is_grown_for(month, troubles) { @is_grown_for(month + 1, troubles) }
 
   habitats =
     @farms.map(farm => Habitat { pests: farm.pests, stage: farm.plan.calendar.stage(month) })
   for at, village in valley.villages {
     invariant every later in at..@farms.size { @farms[later] == (old @farms)[later] }
+    invariant every done in 0..at {
+      @farms[done].has_grown(
+        (old @farms)[done],
+        troubles,
+        month,
+        flow.gauges[valley.villages[done].site],
+      )
+    }
+
     invariant every done in 0..at {
       if (old @farms)[done].is_grown_for(month, troubles) {
         @farms[done].is_grown_for(month + 1, troubles)
@@ -190,4 +200,30 @@ pub spec fn Year.is_served_by(
     and every at, weir in valley.weirs {
       flow.gauges[weir.site].stop.need == 0 and flow.gauges[weir.site].stop.share == shares[at]
     }
+}
+
+// Each village's rice has grown for a month on the water that it took from the river, and no other.
+pub spec fn Year.has_grown(
+  self,
+  before: Year,
+  valley: Valley,
+  troubles: Troubles,
+  month: Month,
+  flow: Flow,
+) -> Bool {
+  every at, village in valley.villages {
+    @farms[at].has_grown(before.farms[at], troubles, month, flow.gauges[village.site])
+  }
+}
+
+spec fn Farm.has_grown(self, before: Farm, troubles: Troubles, month: Month, gauge: Gauge) -> Bool {
+  calendar = before.plan.calendar
+  @crop.has_grown(
+    before.crop,
+    calendar.stage(month),
+    troubles.potential(calendar),
+    gauge.stop.need,
+    gauge.taken,
+    before.pests,
+  )
 }
