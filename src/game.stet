@@ -176,22 +176,21 @@ pub fn Game.play_month(edit self) {
     and played.has_plans_of(old @current)
   claim if old @month > 0 { @pledges == old @pledges }
 
-  // The rice grows on the water that the screen showed for this month.
   spec start = old self
-  claim @year(start.past.size).has_grown(
-    start.current,
-    @valley(),
-    @troubles(start.past.size),
-    start.month,
-    start.flow(start.month),
-  )
+  spec valley = start.valley()
+  spec this_year = start.past.size
+
+  // The rice grows on the water that reached it, and the pests mix with those of every neighbor.
+  claim @year(this_year)
+    .has_grown(start.current, valley, @troubles(this_year), start.month, start.flow(start.month))
+  claim @year(this_year).has_bred(start.current, valley, @troubles(this_year), start.month)
 
   // Water that doesn't arrive is missed: growing rice that gets none loses 30 baskets, or dies.
-  claim every at, village in @valley().villages {
-    (before, after) = (start.current.farms[at], @year(start.past.size).farms[at])
+  claim every at, village in valley.villages {
+    (before, after) = (start.current.farms[at].crop, @year(this_year).farms[at].crop)
     gauge = start.flow(start.month).gauges[village.site]
     if gauge.stop.need > 0 and gauge.arriving == 0 {
-      after.crop.lost_to_thirst >= before.crop.lost_to_thirst + 30 or after.crop.standing == 0
+      after.lost_to_thirst >= before.lost_to_thirst + 30 or after.standing == 0
     }
   }
 

@@ -33,6 +33,11 @@ pub fn next_month(own: Habitat, neighbors: [Habitat]) -> Pests {
     }
   }
 
+  // Resting alone isn't enough, since every neighbor passes on its share of what it breeds.
+  claim every neighbor in neighbors {
+    result >= neighbor.after_breeding() / neighbors.size * spread_percent / 100
+  }
+
   bred = own.after_breeding()
   if neighbors.is_empty() { return bred }
 

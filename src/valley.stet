@@ -121,7 +121,8 @@ pub fn Valley.village_named(self, name: Str) -> Size {
   @villages.find_where(village => village.name == name) else panic("there's no such village")
 }
 
-// Every village and weir has one site of its own, and there are no other sites.
+// Every village and weir has one site of its own, there are no other sites, and a village's
+// neighbors are other villages that count it as their neighbor too.
 pub fn Valley.is_sound(self) -> Bool {
   @sites.size == @villages.size + @weirs.size
     and every at, village in @villages {
@@ -129,5 +130,10 @@ pub fn Valley.is_sound(self) -> Bool {
     }
     and every at, weir in @weirs {
       weir.site < @sites.size and @sites[weir.site].place == :weir(at)
+    }
+    and every at, village in @villages {
+      village.neighbors.all(
+        other => other != at and other < @villages.size and @villages[other].neighbors.has(at)
+      )
     }
 }

@@ -57,12 +57,17 @@ pub fn Year.work(edit self, valley: Valley, troubles: Troubles, month: Month, fl
 
   claim @has_plans_of(old self)
   claim @has_grown(old self, valley, troubles, month, flow)
+  claim @has_bred(old self, valley, troubles, month)
   claim if (old self).is_grown_for(month, troubles) { @is_grown_for(month + 1, troubles) }
 
   habitats =
     @farms.map(farm => Habitat { pests: farm.pests, stage: farm.plan.calendar.stage(month) })
   for at, village in valley.villages {
     invariant every later in at..@farms.size { @farms[later] == (old @farms)[later] }
+    invariant every done in 0..at {
+      @farms[done].pests == (old self).pests_after(valley, month, done)
+    }
+
     invariant every done in 0..at {
       @farms[done].has_grown(
         (old @farms)[done],
@@ -226,4 +231,67 @@ spec fn Farm.has_grown(self, before: Farm, troubles: Troubles, month: Month, gau
     gauge.taken,
     before.pests,
   )
+}
+
+// Each village's pests have bred for a month and mixed with those of all its neighbors, unless an
+// outbreak has brought it a plague.
+pub spec fn Year.has_bred(
+  self,
+  before: Year,
+  valley: Valley,
+  troubles: Troubles,
+  month: Month,
+) -> Bool {
+  every at in 0..valley.villages.size {
+    @farms[at].pests
+      == if is_struck(valley, troubles, month, at) {
+        pests.plague
+      } else {
+        before.pests_after(valley, month, at)
+      }
+  }
+}
+
+// A village that rests along with all its neighbors is left with at most a fifth of the worst
+// infestation among them, unless an outbreak strikes it.
+pub proof fn resting_together_starves_pests(
+  before: Year,
+  after: Year,
+  valley: Valley,
+  troubles: Troubles,
+  month: Month,
+  village: Size,
+  worst: Pests,
+) {
+  require valley.is_sound(), village < valley.villages.size
+  require before.farms.size == valley.villages.size, after.farms.size == valley.villages.size
+  require after.has_bred(before, valley, troubles, month)
+  require not is_struck(valley, troubles, month, village)
+  require before.farms[village].rests(month, worst)
+  require every other in valley.villages[village].neighbors {
+    before.farms[other].rests(month, worst)
+  }
+
+  claim after.farms[village].pests <= max(worst / 5, pests.fewest)
+}
+
+spec fn Farm.rests(self, month: Month, worst: Pests) -> Bool {
+  @plan.calendar.stage(month) is :fallow and @pests <= worst
+}
+
+spec fn is_struck(valley: Valley, troubles: Troubles, month: Month, village: Int) -> Bool {
+  month + 1 == outbreak_month
+    and troubles.outbreak is some(name)
+    and valley.village_named(name) == village
+}
+
+spec fn Year.pests_after(self, valley: Valley, month: Month, village: Int) -> Int {
+  pests.next_month(
+    @farms[village].habitat(month),
+    valley.villages[village].neighbors.map(other => @farms[other].habitat(month)),
+  )
+}
+
+spec fn Farm.habitat(self, month: Month) -> Habitat {
+  Habitat { pests: @pests, stage: @plan.calendar.stage(month) }
 }
