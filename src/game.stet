@@ -8,7 +8,7 @@ import ./river { Flow, Share }
 import ./troubles { Troubles }
 import ./valley { Valley }
 import ./verdict { Verdict }
-import ./year { Pledges, Year }
+import ./year { Pledges, Year, reasons_are_true }
 
 pub const pledges_a_year = 3
 
@@ -46,6 +46,9 @@ pub type Game {
   claim @past.size <= @chapter.years
   claim festivals(@chapter, @past) <= @chapter.goal().festivals
 
+  // No move rewrites a year that has ended.
+  claim every method { (old @past).is_prefix_of(@past) }
+
 pub fn Game.new(chapter: Chapter) -> Game {
   valley = chapter.valley()
   pledges: Pledges = List.filled(valley.villages.size, none)
@@ -62,7 +65,26 @@ pub fn Game.year(self, year: Size) -> read Year {
 
 // Returns the neighbor whom a village copied, if that changed its calendar for this year.
 pub fn Game.switched_to_copy(self, year: Size, village: Size) -> Size? {
+  require year <= @past.size, village < @current.farms.size
+
+  // Every change of calendar that the player didn't ask for has a neighbor to show for it.
+  claim (result is not none)
+    == (year > 0
+      and @year(year).farms[village].plan.reason is not :persuaded
+      and @year(year).farms[village].plan.calendar != @past[year - 1].farms[village].plan.calendar)
+
+  // That neighbor had the calendar, harvested more, and was beaten by no other. This reads the
+  // history itself, so that it doesn't share a slip with the code that makes the choice.
+  claim if result is some(model) {
+    (before, neighbors) = (@past[year - 1].farms, @valley().villages[village].neighbors)
+    neighbors.has(model)
+      and before[model].plan.calendar == @year(year).farms[village].plan.calendar
+      and before[model].crop.harvested > before[village].crop.harvested
+      and neighbors.all(other => before[other].crop.harvested <= before[model].crop.harvested)
+  }
+
   :copied(best) = @year(year).farms[village].plan.reason else return none
+  proof reasons_are_true(@past[year - 1], @year(year), @valley(), village)
   if best.calendar == @past[year - 1].farms[village].plan.calendar { none } else { best.village }
 }
 

@@ -151,6 +151,33 @@ pub fn Year.follows(self, before: Year, valley: Valley) -> Bool {
   }
 }
 
+// What `follows` means for one village. This reads the farms themselves, so that it doesn't share
+// a slip with the code that looks up the harvests or makes the choice.
+pub proof fn reasons_are_true(before: Year, after: Year, valley: Valley, village: Size) {
+  require valley.is_sound(), village < valley.villages.size
+  require before.farms.size == valley.villages.size, after.farms.size == valley.villages.size
+  require after.follows(before, valley)
+
+  spec neighbors = valley.villages[village].neighbors
+  spec own = before.farms[village]
+  spec plan = after.farms[village].plan
+
+  claim plan.reason is not :tradition
+  claim if plan.reason is :unbeaten {
+    plan.calendar == own.plan.calendar
+      and every other in neighbors { before.farms[other].crop.harvested <= own.crop.harvested }
+  }
+
+  claim if plan.reason is :copied(best) {
+    neighbors.has(best.village)
+      and best.harvest == before.farms[best.village].crop.harvested
+      and best.calendar == before.farms[best.village].plan.calendar
+      and plan.calendar == best.calendar
+      and best.harvest > own.crop.harvested
+      and every other in neighbors { before.farms[other].crop.harvested <= best.harvest }
+  }
+}
+
 // The villages that were persuaded are those that gave a pledge, and each plants as it promised.
 pub fn Year.honors(self, pledges: Pledges) -> Bool {
   every at, farm in @farms {
