@@ -20,6 +20,10 @@ data Options {
 
 Options is cli.Cli { saves as "--saves FOLDER" }
 
+// A save that can't be read is never overwritten, and nor is one that another copy is playing.
+claim before storage.save(_, _) { storage.load returned _ and reserve returned _ }
+claim never uses files except [files.read, storage.save, reserve]
+
 // How long the program has to finish after a signal such as SIGTERM.
 const time_to_stop = 5s
 

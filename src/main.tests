@@ -77,6 +77,19 @@ test "a save that can't be read is left alone" with scenarios {
   })
 }
 
+test "a save with a harvest before any crop was ripe is left alone" with scenarios {
+  scenarios.run(main, autostart: false, () => {
+    var played = Game.new(:petanu)
+    for _ in 0..13 { played.play_month() }
+    edited = json.encode(played).replace(`"harvested":0`, `"harvested":200`)
+    write_file(save_file, edited)
+    game = start()
+    expect game.wait_for_exit(1s) == 1
+    expect game.terminal_output().contains("isn't a game that could have been played")
+    expect read_file(save_file) == edited
+  })
+}
+
 test "a full disk is reported, and the moves are saved once there's room" with scenarios {
   scenarios.run(main, autostart: false, () => {
     game = start()
