@@ -26,6 +26,24 @@ test "neighbors are next on the river, even past a weir, or joined by a footpath
   expect names == ["Kedisan", "Pujung", "Pejeng", "Mas"]
 }
 
+// Returns the nearest village upstream of a site.
+fn village_above(valley: Valley, position: Size) -> Size? {
+  above = try valley.sites.find_where(site => site.west == position or site.east == position)
+  if valley.sites[above].place is :village(at) { at } else { village_above(valley, above) }
+}
+
+test "in every valley, the neighbors are just those that the river and the footpaths join" {
+  land = each(Chapter.all).valley()
+  for at, own in land.villages {
+    for other, theirs in land.villages {
+      is_joined = village_above(land, own.site) == other
+        or village_above(land, theirs.site) == at
+        or land.footpaths.has((min(at, other), max(at, other)))
+      expect own.neighbors.has(other) == is_joined
+    }
+  }
+}
+
 test "a branch waters every village below it" {
   expect Chapter.petanu.valley().villages_from(2) == [1, 3, 6, 4, 7]
 }
