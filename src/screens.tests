@@ -1,6 +1,8 @@
 // Helpers for tests that type keys and read the screen. A Session runs the view with no terminal.
 import extra/term_ui as ui
 import ./app { App }
+import ./game { Game }
+import ./layout { Layout }
 import ./view
 
 // Returns the text on the screen after these keys are typed.
@@ -14,5 +16,29 @@ pub fn press(edit app: App, keys: Str, size: (Int, Int) = (80, 24)) -> Text {
 pub fn panel_words(screen: Str) -> Text {
   rows = screen.lines()
     .map(row => row.char_list().last_items(max(row.char_count() - 51, 0)).map(c => "{c}").join(""))
-  rows.join(" ").words().list().join(" ")
+  squeezed(rows.join(" "))
+}
+
+// Returns the words of a screen or a row, with one space between each.
+pub fn squeezed(text: Str) -> Text { text.words().list().join(" ") }
+
+// Returns the words of the first row that begins with this word.
+pub fn row_of(screen: Str, word: Str) -> Text {
+  row = screen.lines().first_where(row => row.words().first() == word) else panic("no such row")
+  squeezed(row)
+}
+
+// Returns the middle of a village's lowest terrace, on a map of 80 by 24.
+pub fn terrace(screen: Str, game: Game, village: Size) -> Text {
+  valley = game.valley()
+  spot = valley.sites[valley.villages[village].site].spot
+  layout = Layout.new(valley, 50, 20)
+  row = screen.lines()[2 + layout.top(spot) + layout.village_rows - 1].char_list()
+  row[layout.column(spot) - 4..layout.column(spot) + 5].map(c => "{c}").join("")
+}
+
+// Returns the figures or the name that are written on that terrace.
+pub fn note(screen: Str, game: Game, village: Size) -> Text {
+  marks = "_*≈│┃┊ ".char_list()
+  terrace(screen, game, village).char_list().filter(c => not marks.has(c)).map(c => "{c}").join("")
 }
