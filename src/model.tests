@@ -8,7 +8,7 @@ import ./river { Share }
 import ./year { Farm }
 
 // Flooded, green, heading, ripe or fallow, from January on.
-table stages(calendar: Calendar) -> Str {
+pub table stages(calendar: Calendar) -> Str {
   :early   => "fghr..fghr.."
   :middle  => ".fghr..fghr."
   :late    => "..fghr..fghr"

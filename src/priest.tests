@@ -74,3 +74,12 @@ pub fn every_month(chapter: Chapter) -> List<Game> {
 
   games + [game]
 }
+
+// Returns that game once it has all its years behind it.
+pub fn finished(chapter: Chapter) -> Game { every_month(chapter)[12 * chapter.years] }
+
+// Returns that game at one month in every five, so that all years and all months are among them.
+pub fn some_months(chapter: Chapter) -> List<Game> {
+  every_month(chapter)
+    .filter(game => (12 * game.past.size + game.month) % 5 == 0 and game.status() is :playing)
+}

@@ -12,12 +12,14 @@ pub fn press(edit app: App, keys: Str, size: (Int, Int) = (80, 24)) -> Text {
   session.render((edit provider) => with ui.View = edit provider { view.show(edit app) }).text()
 }
 
-// Returns the panel's words, with its line breaks as spaces.
-pub fn panel_words(screen: Str) -> Text {
-  rows = screen.lines()
+// Returns the rows of the panel beside the map.
+pub fn panel_rows(screen: Str) -> List<Text> {
+  screen.lines()[2..22]
     .map(row => row.char_list().last_items(max(row.char_count() - 51, 0)).map(c => "{c}").join(""))
-  squeezed(rows.join(" "))
 }
+
+// Returns the panel's words, with its line breaks as spaces.
+pub fn panel_words(screen: Str) -> Text { squeezed(panel_rows(screen).join(" ")) }
 
 // Returns the words of a screen or a row, with one space between each.
 pub fn squeezed(text: Str) -> Text { text.words().list().join(" ") }
@@ -33,7 +35,7 @@ pub fn terrace(screen: Str, game: Game, village: Size) -> Text {
   valley = game.valley()
   spot = valley.sites[valley.villages[village].site].spot
   layout = Layout.new(valley, 50, 20)
-  row = screen.lines()[2 + layout.top(spot) + layout.village_rows - 1].char_list()
+  row = screen.lines()[2 + layout.top(spot) + layout.village_rows - 1].pad_end(80).char_list()
   row[layout.column(spot) - 4..layout.column(spot) + 5].map(c => "{c}").join("")
 }
 

@@ -3,7 +3,7 @@ import ./app { App }
 import ./chapter { Chapter }
 import ./layers { Lens }
 import ./model { best_neighbor }
-import ./priest { every_month }
+import ./priest { every_month, finished }
 import ./screens { note, panel_words, press, row_of, squeezed }
 
 // The reason as a sentence, as the end of a row in a report, and as a note on the map.
@@ -47,8 +47,6 @@ fn explain(game: Game, year: Size, village: Size) -> Explanation {
     }
   }
 }
-
-fn finished(chapter: Chapter) -> Game { every_month(chapter)[12 * chapter.years] }
 
 test "the games that these tests look at have every kind of reason" {
   game = finished(each(Chapter.all))

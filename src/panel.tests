@@ -1,0 +1,111 @@
+// Every number in the panel, against the game's records and the model's water.
+import ./app { App }
+import ./chapter { Chapter }
+import ./layers { Lens }
+import ./model { stages, water_at, water_needed, water_taken }
+import ./priest { finished, some_months }
+import ./screens { panel_rows, panel_words, press, squeezed }
+
+// A village's name, its calendar in one year, and its harvest in another if there's been one.
+fn calendar_row(game: Game, planned: Size, harvested: Int, village: Size) -> Text {
+  calendar = game.year(planned).farms[village].plan.calendar
+  marks = stages(calendar).replace("f", "≈").replace("g", ",").replace("h", "\"").replace("r", "¥")
+  harvest = game.past.get(harvested).map(year => " {year.farms[village].crop.harvested}") else ""
+  "{game.valley().villages[village].name} {calendar.title[..1]} {marks}{harvest}"
+}
+
+fn neighbor_rows(game: Game, planned: Size, harvested: Int, village: Size) -> Text {
+  neighbors = game.valley().villages[village].neighbors
+  "Neighbors " + neighbors.map(other => calendar_row(game, planned, harvested, other)).join(" ")
+}
+
+fn is_short(game: Game, month: Size, village: Size) -> Bool {
+  water_taken(game, month, village) < water_needed(game, month, village)
+}
+
+test "a village's panel has its real water, pests, rice, shortages and neighbors" {
+  var warnings = 0
+  for game in some_months(each(Chapter.all)) {
+    year = game.past.size
+    for at, village in game.valley().villages {
+      var app = App { game, selected: village.site }
+      screen = press(edit app, "")
+      rows = panel_rows(screen)
+      farm = game.current.farms[at]
+      (taken, needed) = (water_taken(game, game.month, at), water_needed(game, game.month, at))
+      water = if needed == 0 { "Needs no water" } else { "Water {taken} of {needed}" }
+      expect rows[..4] == [
+        "{village.name}  {village.fields} fields, {farm.plan.calendar.stage(game.month).name}",
+        "{water}  Pests {farm.pests / 10}%",
+        "Harvest {farm.crop.harvested}, standing {farm.crop.standing}",
+        "Thirst took {farm.crop.lost_to_thirst}, pests {farm.crop.lost_to_pests}",
+      ]
+
+      shortages = List.filled_by(12, month => if month < game.month {
+        " "
+      } else if is_short(game, month, at) {
+        "!"
+      } else {
+        "·"
+      })
+
+      expect rows.has("shortages {shortages.join("")}")
+      warnings += shortages.count(mark => mark == "!")
+
+      heading = if year == 0 { "JFMAMJJASOND" } else { "JFMAMJJASOND year {year}" }
+      expect panel_words(screen)
+        .contains("{heading} {calendar_row(game, year, year - 1, at)} shortages")
+      expect panel_words(screen).ends_with(neighbor_rows(game, year, year - 1, at))
+    }
+  }
+
+  expect warnings > 0
+}
+
+test "a past year's panel has that year's harvests, losses and calendars" {
+  game = finished(each(Chapter.all))
+  for year, record in game.past {
+    for at, village in game.valley().villages {
+      var app = App {
+        game,
+        selected: village.site,
+        lens: Lens { layer: :harvest, past_year: year },
+      }
+
+      screen = press(edit app, "")
+      crop = record.farms[at].crop
+      expect panel_rows(screen)[..3] == [
+        "{village.name} in year {year + 1}",
+        "Harvested {crop.harvested} a field",
+        "Thirst took {crop.lost_to_thirst}, pests {crop.lost_to_pests}",
+      ]
+      expect panel_words(screen).ends_with(
+        "year {year + 1} {calendar_row(game, year, year, at)} {neighbor_rows(game, year, year, at)}"
+      )
+    }
+  }
+}
+
+fn branch_figures(game: Game, month: Size, first_site: Size) -> Text {
+  below = game.valley().villages_from(first_site)
+  mark = if below.any(village => is_short(game, month, village)) { "!" } else { "" }
+  needed = below.sum(village => water_needed(game, month, village))
+  "{mark}{water_at(game, month, first_site)}/{needed}"
+}
+
+test "a weir's panel has its setting, and what it will send each way in every month to come" {
+  for game in some_months(each(Chapter.all)) {
+    for at, weir in game.valley().weirs {
+      var app = App { game, selected: weir.site }
+      screen = press(edit app, "")
+      rows = panel_rows(screen).map(row => squeezed(row))
+      (site, west, east) = (game.valley().sites[weir.site], game.shares[at], 10 - game.shares[at])
+      expect rows[0] == "{site.name} weir" and screen.contains("{west}▲{east}")
+      expect rows[1] == "< {10 * west}% {"█".repeat(west)}{"░".repeat(east)} {10 * east}% >"
+      for month in game.month..12 {
+        figures = [site.west, site.east].map(first => branch_figures(game, month, first)).join(" ")
+        expect rows[5 + month - game.month] == "{month_names[month][..3]} {figures}"
+      }
+    }
+  }
+}
