@@ -162,6 +162,23 @@ test "the history explains any harvest, and leads to its map" {
   expect screen_after("h").contains("nothing to look back on")
 }
 
+test "the map, the history and the report open each other at the same year" {
+  var app = playing()
+  _ = press(edit app, "{whole_year.repeat(2)}\t\t[[h")
+  expect app.page == :history(0, 1)
+  expect press(edit app, "r").contains("Year 1 in the Petanu")
+  _ = press(edit app, "\x1b[Ch")
+  expect app.page == :history(1, 0)
+}
+
+test "a past year's map has that year's troubles" {
+  var app = App.new(priest.finished(:oos))
+  expect press(edit app, "[").lines()[1] == "Then: drought, 25% less water"
+  expect press(edit app, "[").lines()[1]
+    == "Then: quota of 1 Nonstop (has {app.game.past[5].planting(:nonstop)})"
+  expect press(edit app, "[[").lines()[1] == "Then: March outbreak at Batuan"
+}
+
 test "troubles are announced a year ahead" {
   expect screen_after(whole_year).contains("Now: calm  Next year: March outbreak at Pejeng")
   var app = playing(:ayung)
