@@ -43,6 +43,26 @@ test "a campaign comes back as it was left, however the program ended" with scen
   })
 }
 
+test "each kind of move is saved by itself, as soon as it's made" with scenarios {
+  scenarios.run(main, autostart: false, () => {
+    var played = Game.new(:petanu)
+    game = start()
+    press(game, "\r>", "6▲4")
+    played.set_share(0, 6)
+    expect read_file(save_file) == json.encode(played)
+
+    press(game, "\tp3", "will plant Late")
+    expect played.persuade(0, :late) and read_file(save_file) == json.encode(played)
+
+    press(game, " ", "February")
+    played.play_month()
+    expect read_file(save_file) == json.encode(played)
+
+    press(game, "n\r", "Valley 1 of 3")
+    expect read_file(save_file) == json.encode(Game.new(:petanu))
+  })
+}
+
 test "q is a success, and Ctrl-C isn't" with scenarios {
   scenarios.run(main, autostart: false, () => {
     (key, code) = each(("q", 0), ("\x03", 130))

@@ -1,6 +1,6 @@
 import ./chapter { Chapter }
 import ./priest
-import ./screens { panel_words, press }
+import ./screens { panel_words, press, squeezed }
 
 // Twelve months, and Enter to close the report.
 const whole_year = "            \r"
@@ -52,6 +52,30 @@ test "a weir turns a tenth at a time, as far as closing a branch" {
   expect screen_after("<<<<<").contains("10▲0") and screen_after(">>>>>>>>>").contains("0▲10")
   expect panel_words(screen_after("")).contains("Jan 210/48 !90/136")
   expect panel_words(screen_after(">>>>>")).contains("Jan 60/48 240/136")
+}
+
+test "the keys turn the weir that's picked, and no other" {
+  for at, weir in Chapter.ayung.valley().weirs {
+    var app = App { ..playing(:ayung), selected: weir.site }
+    _ = press(edit app, each("<<>", ",,."))
+    expect app.game.shares == List.filled_by(4, other => if other == at { 6 } else { 5 })
+  }
+}
+
+test "a closed branch is drawn dry, and the other full" {
+  expect screen_after("<<<").contains("━10▲0┈") and screen_after(">>>>>>>").contains("┈0▲10━")
+}
+
+test "picking a village underlines its neighbors, and no others" {
+  var app = playing(each(Chapter.all))
+  villages = copy app.game.valley().villages
+  for village in villages {
+    app.selected = village.site
+    var session = ui.Session.new((80, 24))
+    frame = session.render((edit provider) => with ui.View = edit provider { show(edit app) })
+    underlined = frame.runs().join([]).filter(part => part.style.underline).map(part => part.text)
+    expect underlined.sorted() == village.neighbors.map(other => villages[other].name).sorted()
+  }
 }
 
 test "water that's sent one way is missing the other way" {
@@ -177,6 +201,10 @@ test "a past year's map has that year's troubles" {
   expect press(edit app, "[").lines()[1]
     == "Then: quota of 1 Nonstop (has {app.game.past[5].planting(:nonstop)})"
   expect press(edit app, "[[").lines()[1] == "Then: March outbreak at Batuan"
+
+  app = playing(:ayung)
+  expect press(edit app, whole_year).contains("Now: quota of 3 Nonstop (has 15)")
+  expect press(edit app, "[").lines()[1] == "Then: quota of 3 Nonstop (has 11)"
 }
 
 test "troubles are announced a year ahead" {
@@ -225,6 +253,11 @@ test "a new game opens with its briefing, and the help fits on the screen" {
   var app = App.new(Game.new(each(Chapter.all)))
   briefing = press(edit app, "")
   expect briefing.contains("Hold {app.game.chapter.goal().festivals} festivals")
+  goal = app.game.chapter.goal()
+  expect squeezed(briefing).contains(
+    "in {app.game.chapter.years} years. A year earns one if the valley keeps {goal.average} "
+      + "baskets a field, and no village has under {goal.poorest}."
+  )
   help = press(edit app, "?")
   expect help.contains("the neighbors.") and not (briefing + help).contains("…")
   expect press(edit app, "\r").contains("? help  q quit")
