@@ -29,5 +29,7 @@
 - Nothing is random. A valley brings the same troubles each time, and announces them a year ahead.
 - A valley ends as soon as it's won, or too few years are left to win it. A lost one can be retried.
 - Only the current valley's history is kept. Starting a new game asks first, and can't be undone.
+- A save counts as unreadable if it breaks the game's rules, as with more or less rice than a village
+  has planted by that month, or a harvest before a crop was ripe.
 - If a move can't be saved, the screen says so and play goes on. The save is tried again at the next
   move and on quitting, and the exit code is 1 if it still fails.

@@ -31,28 +31,44 @@ It needs a UTF-8 terminal of 80 by 24 or more, and looks best in color. Every mo
 | `q` | Quit |
 
 ## What's proved
-These hold for every call that returns.
-- **Water.** What the places on a river take, and what reaches the sea, add up to what the lake
-  gave. Each place receives exactly what those above passed on, takes what it needs if that's there,
-  and divides the rest as its weir is set. Matching villages and weirs to those places is only tested.
+These hold for every call that returns, in any game that's begun or loaded. None of them covers the
+screen.
+- **Water.** What the villages take, and what reaches the sea, add up to what the lake gave. Each
+  place receives exactly what those above passed on. A village takes what its fields need if that's
+  there, and every weir takes nothing and divides as you set it. Each crop grows on just what its
+  village took: with all its water it loses nothing to thirst, and with none it loses at least 30
+  baskets that month, or dies. How much the lake gives and a field needs is only tested.
 - **Copying.** In every year after the first, a village that wasn't persuaded has the calendar of a
-  best neighbor who harvested strictly more, or keeps its own if none did. The neighbor and harvest
-  that are recorded as the reason are that neighbor's. Who is whose neighbor, looking up their
-  harvests and putting the reason into words are only tested.
+  best neighbor who harvested strictly more, or keeps its own if none did. Every such switch has a
+  neighbor recorded for it, with that neighbor's real harvest, and no move rewrites a year that has
+  ended. Neighbors are always mutual. Who they are, how ties are broken, and putting the reason into
+  words are only tested.
 - **Persuasion.** At most three villages are persuaded in a year, and a village refuses only if
   three others have pledged. A persuaded village plants as it pledged, and no calendar changes
   once its year has begun.
-- **Pests.** If a village and all its neighbors rest, a month leaves it at most a fifth of the worst
-  infestation among them, or the 1% that always survives. Passing the right neighbors is only tested.
-- **Harvests.** Every basket that a crop could give is standing, harvested, or lost to thirst or to
-  pests, and a crop that has all its water loses nothing to thirst.
+- **Pests.** Each month, every neighbor passes on a share of its pests. If a village and all its
+  neighbors rest, the month leaves it at most a fifth of the worst infestation among them, or the 1%
+  that always survives. An outbreak overrides both with a plague. How fast pests breed on rice, and
+  finding an outbreak's village, are only tested.
+- **Harvests.** Every basket that a village's calendar has planted is standing, harvested, or lost
+  to thirst or to pests, and none is harvested before it's ripe.
+- **Saves.** No game fails the checks that are made on a save, so one that's accepted can't be played
+  into one that's refused. Nothing is saved until a folder has been locked, and its save has been
+  read or found missing. That it's the same folder, and writing and reading the JSON, are only tested.
 
 ## What's checked as it runs
-A save that breaks the rules of copying or persuasion is refused when it's read.
+A save is refused when it's read if it breaks the rules of copying, persuasion or harvests above, or
+goes past its valley's last year or last festival. Its months aren't replayed, so an edit that keeps
+those rules, such as to a village's pests, is accepted.
 
 ## What's only tested
-- The screen and the keys, including that every report and history fits on 80 by 24.
-- Droughts, outbreaks, quotas and festivals.
+- Water, rice, pests, copying, levies and festivals agree with a plain model (src/model.tests),
+  in every month of one game in each valley and in generated play. That covers what droughts,
+  outbreaks and quotas do.
+- The screen. In one game that lasts through all of each valley's years, the reasons and numbers on
+  the maps, panels, reports and history are the real ones, and they fit on 80 by 24.
+- The keys.
 - Each valley can be won, and none by doing nothing or by only sharing its water by fields.
-- A campaign comes back after a quit, a kill or a failing disk. A damaged save is left alone, and a
-  second copy of the game can't play in the same folder.
+- Every kind of move is saved, and a campaign comes back after a quit, a kill or a failing disk. A
+  save from the first release is still read, a damaged one is left alone, and a second copy of the
+  game can't play in the same folder.
