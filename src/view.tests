@@ -235,7 +235,12 @@ test "the map and every panel fit on 80 by 24, in every year of every valley" {
 
 test "the reports and history of a whole game fit on 80 by 24" {
   var game = Game.new(each(Chapter.all))
-  priest.play_to_end(edit game)
+  if each(false, true) {
+    game = priest.finished(game.chapter)
+  } else {
+    priest.play_to_end(edit game)
+  }
+
   var app = App.new(game)
   for year in 0..app.game.past.size {
     app.page = :report(year)
