@@ -110,6 +110,21 @@ test "a save with a harvest before any crop was ripe is left alone" with scenari
   })
 }
 
+test "a campaign that's put in the folder during play isn't overwritten" with scenarios {
+  scenarios.run(main, autostart: false, () => {
+    game = start()
+    press(game, "\r ", "February")
+    other = json.encode(Game.new(:ayung))
+    write_file(save_file, other)
+    press(game, " ", "March")
+    expect read_file(save_file) == other and screen(game).contains("Not saved")
+
+    game.type_text("q")
+    expect game.wait_for_exit(1s) == 1 and game.terminal_output().contains("weren't saved")
+    expect read_file(save_file) == other
+  })
+}
+
 test "a full disk is reported, and the moves are saved once there's room" with scenarios {
   scenarios.run(main, autostart: false, () => {
     game = start()
