@@ -2,9 +2,10 @@
 import json
 import extra/tui
 import server/scenarios {
-  CommandResult, HostProcess, becomes_true, main_host, read_file, run_command, start_command,
-  write_file,
+  CommandResult, HostProcess, becomes_true, main_host, read_file, remove_file, run_command,
+  set_disk_fault, start_command, write_file,
 }
+import ./calendar { month_names }
 
 const save_file = "saves/campaign.json"
 
@@ -122,6 +123,68 @@ test "a campaign that's put in the folder during play isn't overwritten" with sc
     game.type_text("q")
     expect game.wait_for_exit(1s) == 1 and game.terminal_output().contains("weren't saved")
     expect read_file(save_file) == other
+  })
+}
+
+// Something that happens while a game is open. All but a move are done by someone else.
+type Happening = move | other_campaign | other_file(Text) | removal | disk_full(Bool)
+
+test "a move is saved just when there's room and that erases nothing of anyone else's" (
+  happenings: [Happening; 8],
+) with scenarios {
+  scenarios.run(main, autostart: false, () => {
+    var played = Game.new(:petanu), theirs: Text? = none, is_full = false
+    game = start()
+    press(game, "\r", "January")
+    for happening in happenings {
+      match happening {
+        :other_campaign => theirs = json.encode(Game.new(:oos))
+        :other_file(contents) => theirs = contents
+        :removal => {
+          remove_file(save_file)
+          theirs = none
+        }
+        :disk_full(now) => {
+          main_host().edit_disk((edit disk) => disk.free_bytes = if now { 0 } else { 1 << 30 })
+          is_full = now
+        }
+        :move => {
+          before = read_file(save_file)
+          played.play_month()
+          press(game, " ", "{month_names[played.month]}, year 1")
+          can_save = theirs is none and not is_full
+          expect screen(game).contains("Not saved") == not can_save
+          expect read_file(save_file) == if can_save { json.encode(played) } else { before }
+        }
+      }
+
+      if happening is :other_campaign | :other_file(_) and theirs is some(contents) {
+        write_file(save_file, contents)
+      }
+    }
+
+    game.type_text("q")
+    expect game.wait_for_exit(1s) is not none
+    expect theirs is none or read_file(save_file) == theirs
+  })
+}
+
+// A save can fail after its file is in place, and the game still has to know that file as its own.
+test "saving goes on once a failing disk has recovered, wherever it failed" with scenarios {
+  scenarios.run(main, autostart: false, () => {
+    var played = Game.new(:petanu)
+    game = start()
+    press(game, "\r ", "February")
+    for month in ["March", "April"] {
+      set_disk_fault(:error_after(each(0, 1)))
+      press(game, " ", month)
+      expect screen(game).contains("Not saved")
+      set_disk_fault(:ok)
+    }
+
+    press(game, " ", "May, year 1")
+    for _ in 0..4 { played.play_month() }
+    expect read_file(save_file) == json.encode(played) and not screen(game).contains("Not saved")
   })
 }
 
