@@ -33,3 +33,5 @@
   has planted by that month, or a harvest before a crop was ripe.
 - If a move can't be saved, the screen says so and play goes on. The save is tried again at the next
   move and on quitting, and the exit code is 1 if it still fails.
+- If something else replaces the save during play, it's left alone, and moves count as not saved
+  until it's removed or put back. The next start carries on from whatever is there.

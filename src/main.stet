@@ -10,7 +10,7 @@ import terminal
 import extra/term_ui as ui
 import ./app { App }
 import ./game { Game }
-import ./storage
+import ./storage { SaveFile }
 import ./view
 
 // Guide Balinese villages through seasons of shared water and spreading pests.
@@ -21,8 +21,8 @@ data Options {
 Options is cli.Cli { saves as "--saves FOLDER" }
 
 // A save that can't be read is never overwritten, and nor is one that another copy is playing.
-claim before storage.save(_, _) { storage.load returned _ and reserve returned _ }
-claim never uses files except [files.read, storage.save, reserve]
+claim before SaveFile.save(_, _) { SaveFile.load returned _ and reserve returned _ }
+claim never uses files except [files.read, SaveFile.save, reserve]
 
 // How long the program has to finish after a signal such as SIGTERM.
 const time_to_stop = 5s
@@ -33,8 +33,8 @@ Failure is Shown {
   fn text(self) -> LogLine { @message }
 }
 
-// `last_tried` is the game as it was when it was loaded, or last given to `storage.save`.
-type State { app: App, last_tried: Game }
+// `last_tried` is the game as it was when it was loaded, or last given to `file.save`.
+type State { app: App, file: SaveFile, last_tried: Game }
 
 fn save_folder(options: Options) -> Path {
   options.saves?.path()
@@ -58,27 +58,28 @@ fn reserve(folder: Path) -> io.Lock {
 }
 
 // Play goes on after a failure, and the save is tried again at the next move and at the end.
-fn autosave(folder: Path, edit state: State) {
+fn autosave(edit state: State) {
   if state.app.game == state.last_tried { return }
 
   state.last_tried = state.app.game
   state.app.save_failure = none
-  storage.save(folder, state.app.game) catch e { state.app.save_failure = "{e.reason}" }
+  state.file.save(state.app.game) catch e { state.app.save_failure = "{e.reason}" }
 }
 
 fn play(folder: Path) -> ui.Ending {
   _lock = reserve(folder)
-  saved = storage.load(folder) catch e {
-    fail Failure { message: "can't read {storage.file_in(folder)}, so it's left as it is: {e}" }
+  var file = SaveFile.new(folder)
+  saved = file.load() catch e {
+    fail Failure { message: "can't read {file.path}, so it's left as it is: {e}" }
   }
 
   game = saved else Game.new(:petanu)
-  var state = State { app: App.new(game), last_tried: game }
+  var state = State { app: App.new(game), file, last_tried: game }
   (ending, received) = terminal.full_screen(time_to_stop, screen => with ScreenIo = screen.io() {
     options = ui.Options { uses_mouse: false, uses_alt: false }
     ui.run(edit state, options, (edit draft, edit provider) => with ui.View = edit provider {
       view.show(edit draft.app)
-      autosave(folder, edit draft)
+      autosave(edit draft)
     })
   }) catch e {
     fail Failure { message: "can't use the terminal: {e}" }
@@ -88,7 +89,7 @@ fn play(folder: Path) -> ui.Ending {
   if received is some(signal) { Signals.exit_with_signal(signal) }
 
   if state.app.save_failure is not none {
-    storage.save(folder, state.app.game) catch e {
+    state.file.save(state.app.game) catch e {
       fail Failure { message: "your latest moves weren't saved: {e}" }
     }
   }
