@@ -219,3 +219,22 @@ test "a save with a past that couldn't have happened is refused" {
 
   expect Game.from_stand_in(saved) is none
 }
+
+// Plays a month by the rules, whether or not the valley has ended.
+fn Saved.play_on(edit self) {
+  (valley, troubles) = (@chapter.valley(), troubles_in(@chapter, @past.size))
+  from_lake = troubles.water_from_lake(@chapter.lake, @month)
+  flow = @current.flow(valley, from_lake, @shares, @month)
+  @current.work(valley, troubles, @month, flow)
+  @month = (@month + 1) % 12
+  if @month == 0 {
+    @past.push(@current)
+    @current = @current.following(valley, @pledges)
+  }
+}
+
+test "a save from February of the year after a valley's last is refused" {
+  var saved = priest.finished(:petanu).stand_in()
+  saved.play_on()
+  expect Game.from_stand_in(saved) is none
+}
