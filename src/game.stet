@@ -46,6 +46,10 @@ pub type Game {
   claim @past.size <= @chapter.years
   claim festivals(@chapter, @past) <= @chapter.goal().festivals
 
+  // No year has begun after the valley was won or lost.
+  claim every year in 0..@past.size { status_after(@chapter, @past[..year]) is :playing }
+  claim @month == 0 or status_after(@chapter, @past) is :playing
+
   // No move rewrites a year that has ended.
   claim every method { (old @past).is_prefix_of(@past) }
 
@@ -173,10 +177,12 @@ fn earned_festival(chapter: Chapter, year: Size, record: Year) -> Bool {
 
 pub type Status = playing | won | lost
 
+pub fn Game.status(self) -> Status { status_after(@chapter, @past) }
+
 // A valley is lost as soon as too few years are left to win it.
-pub fn Game.status(self) -> Status {
-  missing = @chapter.goal().festivals - @festivals()
-  if missing <= 0 { :won } else if missing > @chapter.years - @past.size { :lost } else { :playing }
+fn status_after(chapter: Chapter, past: [Year]) -> Status {
+  missing = chapter.goal().festivals - festivals(chapter, past)
+  if missing <= 0 { :won } else if missing > chapter.years - past.size { :lost } else { :playing }
 }
 
 // The last year that there's anything to show of. Once the game is over, the current one never

@@ -238,3 +238,23 @@ test "a save from February of the year after a valley's last is refused" {
   saved.play_on()
   expect Game.from_stand_in(saved) is none
 }
+
+test "a save is refused if any month was played after its valley ended, however that was" {
+  chapter = each(Chapter.all)
+  var game = Game.new(chapter)
+  match each(0..3) {
+    0 => play_to_end(edit game)
+    1 => game = priest.finished(chapter)
+    else => while game.status() is :playing { game.play_month() }
+  }
+
+  var saved = game.stand_in()
+  expect Game.from_stand_in(saved) == game
+
+  // With the weirs shut on one side, these years earn no festival that would give them away.
+  saved.shares = List.filled(saved.shares.size, 0)
+  for _ in 0..25 {
+    saved.play_on()
+    expect Game.from_stand_in(saved) is none
+  }
+}
