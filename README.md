@@ -58,7 +58,7 @@ screen.
 
 ## What's checked as it runs
 A save is refused when it's read if it breaks the rules of copying, persuasion or harvests above, or
-goes past its valley's last year or last festival. Its months aren't replayed, so an edit that keeps
+was played on after its valley was won or lost. Its months aren't replayed, so an edit that keeps
 those rules, such as to a village's pests, is accepted.
 
 ## What's only tested

@@ -64,4 +64,6 @@ fn Saved.is_within_reach(self) -> Bool {
     and @current.is_grown_for(@month, troubles_in(@chapter, @past.size))
     and every at, year in @past { year.is_grown_for(12, troubles_in(@chapter, at)) }
     and festivals(@chapter, @past) <= @chapter.goal().festivals
+    and every year in 0..@past.size { status_after(@chapter, @past[..year]) is :playing }
+    and (@month == 0 or status_after(@chapter, @past) is :playing)
 }
