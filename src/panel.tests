@@ -109,3 +109,8 @@ test "a weir's panel has its setting, and what it will send each way in every mo
     }
   }
 }
+
+test "the months stand over the calendars in the Ayung's tenth year" {
+  var app = App.new(finished(:ayung))
+  expect panel_rows(press(edit app, "\t")).any(row => row.starts_with("          JFMAMJJASOND"))
+}
