@@ -3,15 +3,18 @@ import ./app { App }
 import ./chapter { Chapter }
 import ./layers { Lens }
 import ./model { stages, water_at, water_needed, water_taken }
-import ./priest { finished, some_months }
+import ./priest { every_month, finished, some_months }
 import ./screens { panel_rows, panel_words, press, squeezed }
+
+fn marks(calendar: Calendar) -> Text {
+  stages(calendar).replace("f", "≈").replace("g", ",").replace("h", "\"").replace("r", "¥")
+}
 
 // A village's name, its calendar in one year, and its harvest in another if there's been one.
 fn calendar_row(game: Game, planned: Size, harvested: Int, village: Size) -> Text {
   calendar = game.year(planned).farms[village].plan.calendar
-  marks = stages(calendar).replace("f", "≈").replace("g", ",").replace("h", "\"").replace("r", "¥")
   harvest = game.past.get(harvested).map(year => " {year.farms[village].crop.harvested}") else ""
-  "{game.valley().villages[village].name} {calendar.title[..1]} {marks}{harvest}"
+  "{game.valley().villages[village].name} {calendar.title[..1]} {marks(calendar)}{harvest}"
 }
 
 fn neighbor_rows(game: Game, planned: Size, harvested: Int, village: Size) -> Text {
@@ -113,4 +116,29 @@ test "a weir's panel has its setting, and what it will send each way in every mo
 test "the months stand over the calendars in the Ayung's tenth year" {
   var app = App.new(finished(:ayung))
   expect panel_rows(press(edit app, "\t")).any(row => row.starts_with("          JFMAMJJASOND"))
+}
+
+// Returns what's under the letters of the months, in each row that has a calendar.
+fn under_months(screen: Str) -> List<Text> {
+  rows = panel_rows(screen)
+  ruler = rows.first_where(row => row.contains("JFMAMJJASOND")) else panic("there are no months")
+  january = ruler.cut_text("JFMAMJJASOND").0.char_count()
+  rows
+    .filter(row => row.contains("≈"))
+    .map(row => row.char_list()[january..].first_items(12).map(c => "{c}").join(""))
+}
+
+test "each month's letter stands over what was grown in that month, in this year and past ones" {
+  (chapter, is_past) = (each(Chapter.all), each(false, true))
+  games = every_month(chapter)
+  for year in 0..chapter.years {
+    game = games[12 * if is_past { year + 1 } else { year }]
+    lens = Lens { layer: :harvest, past_year: if is_past { year } else { none } }
+    for at, village in game.valley().villages {
+      var app = App { game, selected: village.site, lens }
+      calendars =
+        ([at] + village.neighbors).map(other => game.year(year).farms[other].plan.calendar)
+      expect under_months(press(edit app, "")) == calendars.map(calendar => marks(calendar))
+    }
+  }
 }
