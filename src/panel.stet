@@ -1,7 +1,7 @@
 // The panel beside the map, which describes the selected village or weir.
 import extra/term_ui as ui
 import extra/tui { Run }
-import ./calendar { Calendar, month_names }
+import ./calendar { Calendar, Month, month_names }
 import ./game { Game }
 import ./palette { bad, faint, plain, run, strong }
 import ./pests
@@ -10,6 +10,7 @@ import ./words
 import ./year { Year }
 
 const label_width = 10
+const harvest_width = 7
 
 pub fn show(game: Game, past_year: Size?, site: Size) {
   match (game.valley().sites[site].place, past_year) {
@@ -30,11 +31,17 @@ pub fn strip(calendar: Calendar) -> List<Run> {
   })
 }
 
-fn month_ruler(now: calendar.Month) -> List<Run> {
-  List.filled_by(12, month => run(month_names[month][..1], tui.Style {
+// The headings for rows of `show_calendar`, with the month to be played and the harvests' year.
+fn show_headings(now: Month?, harvest_year: Size?) {
+  months = List.filled_by(12, month => run(month_names[month][..1], tui.Style {
     reverse: month == now,
     dim: month != now,
   }))
+
+  // There's no room for "year 10" and a space before it.
+  title =
+    harvest_year.map(year => if year < 9 { "year {year + 1}" } else { "yr {year + 1}" }) else ""
+  line([run(" ".repeat(label_width))] + months + [run(title.pad_start(harvest_width), faint)])
 }
 
 fn show_village(game: Game, at: Size) {
@@ -62,8 +69,7 @@ fn show_village(game: Game, at: Size) {
   ui.label("")
 
   last_year = game.past.last()
-  heading = if last_year is none { "" } else { "year {game.past.size}".pad_start(7) }
-  line([run(" ".repeat(label_width))] + month_ruler(game.month) + [run(heading, faint)])
+  show_headings(game.month, Size.of(game.past.size - 1))
   show_calendar(game, game.current, last_year, at)
   line([run("shortages".pad_end(label_width), faint)] + dry_months(game, village.site))
   ui.label("Neighbors", style: faint)
@@ -89,7 +95,7 @@ fn show_past_village(game: Game, year: Size, at: Size) {
   ui.label("")
   ui.text(words.why(game, year, at))
   ui.label("")
-  ui.label("JFMAMJJASOND year {year + 1}".pad_start(label_width + 19), style: faint)
+  show_headings(none, year)
   show_calendar(game, record, record, at)
   ui.label("Neighbors", style: faint)
   for neighbor in village.neighbors { show_calendar(game, record, record, neighbor) }
@@ -99,7 +105,8 @@ fn show_past_village(game: Game, year: Size, at: Size) {
 fn show_calendar(game: Game, planned: Year, harvested: read Year?, at: Size) {
   calendar = planned.farms[at].plan.calendar
   name = game.valley().villages[at].name.pad_end(label_width - 2)
-  harvest = harvested.map(year => "{year.farms[at].crop.harvested}".pad_start(7)) else ""
+  harvest =
+    harvested.map(year => "{year.farms[at].crop.harvested}".pad_start(harvest_width)) else ""
   line([run(name), palette.badge(calendar), run(" ")] + strip(calendar) + [run(harvest)])
 }
 

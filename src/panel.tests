@@ -82,8 +82,9 @@ test "a past year's panel has that year's harvests, losses and calendars" {
         "Harvested {crop.harvested} a field",
         "Thirst took {crop.lost_to_thirst}, pests {crop.lost_to_pests}",
       ]
+      heading = if year == 9 { "yr 10" } else { "year {year + 1}" }
       expect panel_words(screen).ends_with(
-        "year {year + 1} {calendar_row(game, year, year, at)} {neighbor_rows(game, year, year, at)}"
+        "{heading} {calendar_row(game, year, year, at)} {neighbor_rows(game, year, year, at)}"
       )
     }
   }
