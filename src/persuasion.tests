@@ -40,3 +40,9 @@ test "the advice names just the months in which a calendar's rests begin and end
   expect advice(calendar).contains("{name}-") == (rests[1] and not rests[0])
   expect advice(calendar).contains("-{name}") == (rests[1] and not rests[2])
 }
+
+test "the heading offers no persuasions once the last year has begun" {
+  var app = App { game: every_month(:petanu)[5 * 12 + 1] }
+  screen = press(edit app, "\tp")
+  expect screen.contains("There's no year left to plan.") and screen.contains("Persuasions ☆☆☆")
+}
