@@ -46,3 +46,29 @@ test "the heading offers no persuasions once the last year has begun" {
   screen = press(edit app, "\tp")
   expect screen.contains("There's no year left to plan.") and screen.contains("Persuasions ☆☆☆")
 }
+
+// Asks every village that hasn't pledged, and counts those that agree.
+fn villages_won_over(take game: Game) -> Int {
+  var app = App { game }, won_over = 0
+  for at in 0..app.game.pledges.size {
+    if app.game.pledges[at] is not none { continue }
+    app.selected = app.game.valley().villages[at].site
+    app.begin_persuading()
+    if app.page is :persuasion(village) { app.persuade(village, :late) }
+    won_over += Int(app.game.pledges[at] is not none)
+  }
+
+  won_over
+}
+
+test "the heading has a star for each village that can still be persuaded, in every month" {
+  chapter = each(Chapter.all)
+  var won = Game.new(chapter), lost = Game.new(chapter)
+  priest.play_to_end(edit won)
+  while lost.status() is :playing { lost.play_month() }
+  for game in every_month(chapter) + [won, lost] {
+    var app = App.new(game)
+    app.page = :map
+    expect press(edit app, "").lines()[0].count("★") == villages_won_over(game)
+  }
+}
