@@ -138,7 +138,7 @@ pub fn App.begin_persuading(edit self) {
     return
   }
 
-  if @game.status() is not :playing or @game.pledge_year() == @game.chapter.years {
+  if not @game.has_year_to_plan() {
     @notice = "There's no year left to plan."
   } else {
     @look_at_latest()

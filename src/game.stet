@@ -105,6 +105,11 @@ pub fn Game.pledge_year(self) -> Size {
   if @month == 0 { @past.size } else { @past.size + 1 }
 }
 
+// Whether the year that a pledge would be for can still be played.
+pub fn Game.has_year_to_plan(self) -> Bool {
+  @status() is :playing and @pledge_year() < @chapter.years
+}
+
 pub fn Game.pledges_left(self) -> Int {
   pledges_a_year - @pledges.count(pledge => pledge is not none)
 }

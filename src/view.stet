@@ -126,11 +126,12 @@ fn show_briefing(game: Game) {
 fn show_heading(game: Game, past_year: Size?) {
   date = past_year.map(year => "Looking back at year {year + 1}")
     else "{month_names[game.month]}, year {game.past.size + 1}"
+  persuasions = if game.has_year_to_plan() { game.pledges_left() } else { 0 }
   line([
     run("{game.chapter.title} valley", strong),
     run("  {date} of {game.chapter.years}"),
     run("  Persuasions ", faint),
-    run("★".repeat(game.pledges_left()) + "☆".repeat(pledges_a_year - game.pledges_left())),
+    run("★".repeat(persuasions) + "☆".repeat(pledges_a_year - persuasions)),
     run("  Festivals ", faint),
     run(
       "●".repeat(game.festivals()) + "○".repeat(game.chapter.goal().festivals - game.festivals())
