@@ -35,26 +35,30 @@ These hold for every call that returns, in any game that's begun or loaded. None
 screen.
 - **Water.** What the villages take, and what reaches the sea, add up to what the lake gave. Each
   place receives exactly what those above passed on. A village takes what its fields need if that's
-  there, and every weir takes nothing and divides as you set it. Each crop grows on just what its
-  village took: with all its water it loses nothing to thirst, and with none it loses at least 30
-  baskets that month, or dies. How much the lake gives and a field needs is only tested.
+  there, and every weir takes nothing and divides as you last set it. Each crop grows on just what
+  its village took: with all its water it loses nothing to thirst, and with none it loses at least
+  30 baskets that month, or dies. How much the lake gives and a field needs is only tested.
 - **Copying.** In every year after the first, a village that wasn't persuaded has the calendar of a
   best neighbor who harvested strictly more, or keeps its own if none did. Every such switch has a
   neighbor recorded for it, with that neighbor's real harvest, and no move rewrites a year that has
   ended. Neighbors are always mutual. Who they are, how ties are broken, and putting the reason into
   words are only tested.
 - **Persuasion.** At most three villages are persuaded in a year, and a village refuses only if
-  three others have pledged. A persuaded village plants as it pledged, and no calendar changes
-  once its year has begun.
+  three others have pledged. A persuaded village plants as it pledged, for just that year, and no
+  calendar changes once its year has begun. Turning you away when there's no year left to plan is
+  only tested.
 - **Pests.** Each month, every neighbor passes on a share of its pests. If a village and all its
   neighbors rest, the month leaves it at most a fifth of the worst infestation among them, or the 1%
-  that always survives. An outbreak overrides both with a plague. How fast pests breed on rice, and
-  finding an outbreak's village, are only tested.
+  that always survives. An outbreak overrides both with a plague, and New Year changes nothing. How
+  fast pests breed on rice, and finding an outbreak's village, are only tested.
 - **Harvests.** Every basket that a village's calendar has planted is standing, harvested, or lost
   to thirst or to pests, and none is harvested before it's ripe.
+- **Time.** Months pass one at a time, and none is played once the valley is won or lost. Deciding
+  that it's won or lost is only tested.
 - **Saves.** No game fails the checks that are made on a save, so one that's accepted can't be played
   into one that's refused. Nothing is saved until a folder has been locked, and its save has been
-  read or found missing. That it's the same folder, and writing and reading the JSON, are only tested.
+  read or found missing. That it's the same folder, that it stays locked, and writing and reading
+  the JSON, are only tested.
 
 ## What's checked as it runs
 A save is refused when it's read if it breaks the rules of copying, persuasion or harvests above, or

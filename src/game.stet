@@ -126,6 +126,9 @@ pub fn Game.persuade(edit self, village: Size, calendar: Calendar?) -> Bool {
     if other != village { @pledges[other] == (old @pledges)[other] }
   }
 
+  // It turns no weir and takes no time.
+  claim self == Game { ..old self, pledges: @pledges, current: @current }
+
   // A year's calendars are fixed once it has begun.
   claim if @month > 0 { @current == old @current }
 
@@ -209,6 +212,13 @@ pub fn Game.play_month(edit self) {
     and played.has_plans_of(old @current)
   claim if old @month > 0 { @pledges == old @pledges }
 
+  // A pledge binds its village for just one year.
+  claim if old @month == 0 { @pledges.all(pledge => pledge is none) }
+
+  // Just one month passes, in the same valley, and the weirs stay as they were set.
+  claim 12 * @past.size + @month == old (12 * @past.size + @month) + 1
+  claim @chapter == old @chapter and @shares == old @shares
+
   spec start = old self
   spec valley = start.valley()
   spec this_year = start.past.size
@@ -217,6 +227,9 @@ pub fn Game.play_month(edit self) {
   claim @year(this_year)
     .has_grown(start.current, valley, @troubles(this_year), start.month, start.flow(start.month))
   claim @year(this_year).has_bred(start.current, valley, @troubles(this_year), start.month)
+
+  // New Year neither clears the pests nor adds to them.
+  claim every at, farm in @current.farms { farm.pests == @year(this_year).farms[at].pests }
 
   // Water that doesn't arrive is missed: growing rice that gets none loses 30 baskets, or dies.
   claim every at, village in valley.villages {
