@@ -6,6 +6,12 @@
   levy and fertilizer that makes nonstop planting look good to the neighbors.
 - **Which neighbor is "best" in a tie?** One that already keeps the village's own calendar, so that
   nothing changes. Otherwise it's the one that comes first on the river.
+- **Which calendar belongs beside a neighbor's harvest?** The panel has this year's calendar, for
+  planning rests, beside last year's harvest. So a neighbor that has switched can seem to have earned
+  its harvest with the new calendar. The history and past maps pair each year's own, and the panel
+  could too.
+- **Should an edited save be refused?** One that keeps the rules, such as with all its pests removed,
+  is played as it stands. Refusing it would mean saving every move and replaying them.
 
 ## Rules that must always hold
 1. Water taken upstream is missing downstream, and none appears from nowhere.
