@@ -1,17 +1,10 @@
 # Notes
 
 ## Open questions about the spec
-- **Can officials order a village to plant nonstop?** The spec says that a few villages are
-  persuaded and "the rest copy", so here they can't. They press the player instead, with a quota, a
-  levy and fertilizer that makes nonstop planting look good to the neighbors.
-- **Which neighbor is "best" in a tie?** One that already keeps the village's own calendar, so that
-  nothing changes. Otherwise it's the one that comes first on the river.
 - **Which calendar belongs beside a neighbor's harvest?** The panel has this year's calendar, for
   planning rests, beside last year's harvest. So a neighbor that has switched can seem to have earned
   its harvest with the new calendar. The history and past maps pair each year's own, and the panel
   could too.
-- **Should an edited save be refused?** One that keeps the rules, such as with all its pests removed,
-  is played as it stands. Refusing it would mean saving every move and replaying them.
 
 ## Rules that must always hold
 1. Water taken upstream is missing downstream, and none appears from nowhere.
@@ -28,7 +21,11 @@
   can be changed or withdrawn until then, and binds the village for one year.
 - A pledge to keep the same calendar uses up a persuasion too. Unused ones don't carry over.
 - All villages copy at once, from the year just ended, so an example travels one neighbor a year.
+- Among neighbors who tie for best, one with the village's own calendar comes first, and then the
+  first on the river.
 - Harvests are compared as the whole baskets per field that the screen shows, fertilizer included.
+- Officials can't order a village to do anything. They press only with a quota, a levy and
+  fertilizer.
 - A levy lowers only the valley's average, and never a village's own harvest.
 - The lake is the only source of water. Rain on the map is scenery, and unused water runs to the sea.
 - A weir is set in tenths. A measure that can't be divided goes east.
@@ -37,6 +34,7 @@
 - Only the current valley's history is kept. Starting a new game asks first, and can't be undone.
 - A save counts as unreadable if it breaks the game's rules, as with more or less rice than a village
   has planted by that month, or a harvest before a crop was ripe.
+- An edited save that keeps the rules, such as with all its pests removed, is played as it stands.
 - If a move can't be saved, the screen says so and play goes on. The save is tried again at the next
   move and on quitting, and the exit code is 1 if it still fails.
 - If something else replaces the save during play, it's left alone, and moves count as not saved
