@@ -143,3 +143,28 @@ test "each month's letter stands over what was grown in that month, in this year
     }
   }
 }
+
+// Twelve months, and Enter to close the report.
+const whole_year = "            \r"
+
+// Picks a village, and returns the words of its panel's rows that have a calendar.
+fn pick(edit app: App, name: Str) -> List<Text> {
+  app.selected =
+    app.game.valley().sites.find_where(site => site.name == name) else panic("no such village")
+  panel_rows(press(edit app, "")).filter(row => row.contains("≈")).map(row => squeezed(row))
+}
+
+fn petanu_after(keys: Str) -> App {
+  var app = App { game: Game.new(:petanu) }
+  _ = press(edit app, keys)
+  app
+}
+
+test "Manuaba's 130 stands beside Middle, which earned it, though it has taken up Late" {
+  var app = petanu_after(whole_year)
+  expect pick(edit app, "Mas") == [
+    "Mas M {marks(:middle)} R 95",
+    "Manuaba L {marks(:late)} M 130",
+    "Bedulu R {marks(:rains)} E 39",
+  ]
+}
