@@ -1,21 +1,30 @@
 // Helpers for tests that type keys and read the screen. A Session runs the view with no terminal.
 import extra/term_ui as ui
+import extra/tui { Frame }
 import ./app { App }
 import ./game { Game }
 import ./layout { Layout }
 import ./view
 
-// Returns the text on the screen after these keys are typed.
-pub fn press(edit app: App, keys: Str, size: (Int, Int) = (80, 24)) -> Text {
+// Returns the screen after these keys are typed.
+pub fn frame_after(edit app: App, keys: Str, size: (Int, Int) = (80, 24)) -> Frame {
   var session = ui.Session.new(size)
   session.send_keys(keys, uses_alt: false)
-  session.render((edit provider) => with ui.View = edit provider { view.show(edit app) }).text()
+  session.render((edit provider) => with ui.View = edit provider { view.show(edit app) })
 }
+
+// Returns just its text.
+pub fn press(edit app: App, keys: Str, size: (Int, Int) = (80, 24)) -> Text {
+  frame_after(edit app, keys, size).text()
+}
+
+// Where the panel begins, on a screen of 80 columns.
+pub const panel_column = 51
 
 // Returns the rows of the panel beside the map.
 pub fn panel_rows(screen: Str) -> List<Text> {
   screen.lines()[2..22]
-    .map(row => row.char_list().last_items(max(row.char_count() - 51, 0)).map(c => "{c}").join(""))
+    .map(row => row.char_list().last_items(max(row.char_count() - panel_column, 0)).map(c => "{c}").join(""))
 }
 
 // Returns the panel's words, with its line breaks as spaces.
