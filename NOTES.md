@@ -1,10 +1,7 @@
 # Notes
 
 ## Open questions about the spec
-- **Which calendar belongs beside a neighbor's harvest?** The panel has this year's calendar, for
-  planning rests, beside last year's harvest. So a neighbor that has switched can seem to have earned
-  its harvest with the new calendar. The history and past maps pair each year's own, and the panel
-  could too.
+None.
 
 ## Rules that must always hold
 1. Water taken upstream is missing downstream, and none appears from nowhere.
@@ -15,6 +12,7 @@
 5. Neighbors who rest their fields together starve the pests.
 6. My campaign comes back as I left it, and a save that can't be read is never overwritten.
 7. Every valley can be won, and none is won by doing nothing.
+8. Wherever a harvest is shown with a calendar, I can see which calendar really earned it.
 
 ## Other rules
 - A pledge made before January is played counts for that year, and any later one for the next. It
@@ -24,6 +22,8 @@
 - Among neighbors who tie for best, one with the village's own calendar comes first, and then the
   first on the river.
 - Harvests are compared as the whole baskets per field that the screen shows, fertilizer included.
+- In the current year's panel, a village and each neighbor have this year's calendar and months, and
+  then last year's calendar with its harvest, which no pledge changes. Year 1 has no such part.
 - Officials can't order a village to do anything. They press only with a quota, a levy and
   fertilizer.
 - A levy lowers only the valley's average, and never a village's own harvest.

@@ -70,7 +70,8 @@ those rules, such as to a village's pests, is accepted.
   in every month of one game in each valley and in generated play. That covers what droughts,
   outbreaks and quotas do.
 - The screen. In one game that lasts through all of each valley's years, the reasons and numbers on
-  the maps, panels, reports and history are the real ones, and they fit on 80 by 24.
+  the maps, panels, reports and history are the real ones, and they fit on 80 by 24. In the
+  panels, reports and history, a harvest follows the letter of the calendar that earned it.
 - The keys.
 - Each valley can be won, and none by doing nothing or by only sharing its water by fields.
 - Every kind of move is saved, and a campaign comes back after a quit, a kill or a failing disk. A

@@ -9,7 +9,8 @@ import ./river { Flow, Gauge }
 import ./words
 import ./year { Year }
 
-const label_width = 10
+const name_width = 8
+const label_width = name_width + 2
 const harvest_width = 7
 
 pub fn show(game: Game, past_year: Size?, site: Size) {
@@ -31,16 +32,13 @@ pub fn strip(calendar: Calendar) -> List<Run> {
   })
 }
 
-// The headings for rows of `show_calendar`, with the month to be played and the harvests' year.
-fn show_headings(now: Month?, harvest_year: Size?) {
+// The months over rows of `calendar_row`, with the one to be played, and a title for the harvests.
+fn show_headings(now: Month?, title: Str) {
   months = List.filled_by(12, month => run(month_names[month][..1], tui.Style {
     reverse: month == now,
     dim: month != now,
   }))
 
-  // There's no room for "year 10" and a space before it.
-  title =
-    harvest_year.map(year => if year < 9 { "year {year + 1}" } else { "yr {year + 1}" }) else ""
   line([run(" ".repeat(label_width))] + months + [run(title.pad_start(harvest_width), faint)])
 }
 
@@ -68,12 +66,17 @@ fn show_village(game: Game, at: Size) {
 
   ui.label("")
 
-  last_year = game.past.last()
-  show_headings(game.month, Size.of(game.past.size - 1))
-  show_calendar(game, game.current, last_year, at)
+  // "Last year" takes two rows, so that none of it stands over this year's months.
+  (upper, lower) = if game.past.is_empty() { ("", "") } else { ("Last", "year") }
+  ui.label(
+    " ".repeat(name_width) + "This year".pad_end(2 + 12) + upper.pad_start(harvest_width),
+    style: faint,
+  )
+  show_headings(game.month, lower)
+  show_calendar(game, at)
   line([run("shortages".pad_end(label_width), faint)] + dry_months(game, village.site))
   ui.label("Neighbors", style: faint)
-  for neighbor in village.neighbors { show_calendar(game, game.current, last_year, neighbor) }
+  for neighbor in village.neighbors { show_calendar(game, neighbor) }
 }
 
 fn water_supply(gauge: Gauge) -> Run {
@@ -95,19 +98,35 @@ fn show_past_village(game: Game, year: Size, at: Size) {
   ui.label("")
   ui.text(words.why(game, year, at))
   ui.label("")
-  show_headings(none, year)
-  show_calendar(game, record, record, at)
+
+  // There's no room for "year 10" and a space before it.
+  show_headings(none, if year < 9 { "year {year + 1}" } else { "yr {year + 1}" })
+  show_past_calendar(game, record, at)
   ui.label("Neighbors", style: faint)
-  for neighbor in village.neighbors { show_calendar(game, record, record, neighbor) }
+  for neighbor in village.neighbors { show_past_calendar(game, record, neighbor) }
 }
 
-// One village's calendar in the year `planned`, and its harvest in the year `harvested`.
-fn show_calendar(game: Game, planned: Year, harvested: read Year?, at: Size) {
-  calendar = planned.farms[at].plan.calendar
-  name = game.valley().villages[at].name.pad_end(label_width - 2)
-  harvest =
-    harvested.map(year => "{year.farms[at].crop.harvested}".pad_start(harvest_width)) else ""
-  line([run(name), palette.badge(calendar), run(" ")] + strip(calendar) + [run(harvest)])
+// A village's calendar for this year, and then last year's with the harvest that it earned.
+fn show_calendar(game: Game, at: Size) {
+  var row = calendar_row(game, game.current, at)
+  if game.past.last() is some(last_year) {
+    farm = last_year.farms[at]
+    row += [run("  "), palette.badge(farm.plan.calendar), run("{farm.crop.harvested}".pad_start(4))]
+  }
+
+  line(row)
+}
+
+fn show_past_calendar(game: Game, record: Year, at: Size) {
+  harvest = "{record.farms[at].crop.harvested}".pad_start(harvest_width)
+  line(calendar_row(game, record, at) + [run(harvest)])
+}
+
+// A village's name, and the letter and months of its calendar in one year.
+fn calendar_row(game: Game, year: Year, at: Size) -> List<Run> {
+  calendar = year.farms[at].plan.calendar
+  name = game.valley().villages[at].name.pad_end(name_width)
+  [run(name), palette.badge(calendar), run(" ")] + strip(calendar)
 }
 
 // Marks the months to come in which a village will be short of water, if the weirs stay as they

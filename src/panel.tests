@@ -10,16 +10,25 @@ fn marks(calendar: Calendar) -> Text {
   stages(calendar).replace("f", "≈").replace("g", ",").replace("h", "\"").replace("r", "¥")
 }
 
-// A village's name, its calendar in one year, and its harvest in another if there's been one.
-fn calendar_row(game: Game, planned: Size, harvested: Int, village: Size) -> Text {
-  calendar = game.year(planned).farms[village].plan.calendar
-  harvest = game.past.get(harvested).map(year => " {year.farms[village].crop.harvested}") else ""
-  "{game.valley().villages[village].name} {calendar.title[..1]} {marks(calendar)}{harvest}"
+// A village's name and its calendar in one year. A past year's row ends with its harvest, and the
+// current year's with last year's calendar and harvest.
+fn expected_row(game: Game, year: Size, village: Size) -> Text {
+  calendar = game.year(year).farms[village].plan.calendar
+  ending = if year < game.past.size {
+    " {game.past[year].farms[village].crop.harvested}"
+  } else if year > 0 {
+    before = game.past[year - 1].farms[village]
+    " {before.plan.calendar.title[..1]} {before.crop.harvested}"
+  } else {
+    ""
+  }
+
+  "{game.valley().villages[village].name} {calendar.title[..1]} {marks(calendar)}{ending}"
 }
 
-fn neighbor_rows(game: Game, planned: Size, harvested: Int, village: Size) -> Text {
+fn neighbor_rows(game: Game, year: Size, village: Size) -> Text {
   neighbors = game.valley().villages[village].neighbors
-  "Neighbors " + neighbors.map(other => calendar_row(game, planned, harvested, other)).join(" ")
+  "Neighbors " + neighbors.map(other => expected_row(game, year, other)).join(" ")
 }
 
 fn is_short(game: Game, month: Size, village: Size) -> Bool {
@@ -55,10 +64,14 @@ test "a village's panel has its real water, pests, rice, shortages and neighbors
       expect rows.has("shortages {shortages.join("")}")
       warnings += shortages.count(mark => mark == "!")
 
-      heading = if year == 0 { "JFMAMJJASOND" } else { "JFMAMJJASOND year {year}" }
-      expect panel_words(screen)
-        .contains("{heading} {calendar_row(game, year, year - 1, at)} shortages")
-      expect panel_words(screen).ends_with(neighbor_rows(game, year, year - 1, at))
+      heading = if year == 0 {
+        "This year JFMAMJJASOND"
+      } else {
+        "This year Last JFMAMJJASOND year"
+      }
+
+      expect panel_words(screen).contains("{heading} {expected_row(game, year, at)} shortages")
+      expect panel_words(screen).ends_with(neighbor_rows(game, year, at))
     }
   }
 
@@ -83,9 +96,8 @@ test "a past year's panel has that year's harvests, losses and calendars" {
         "Thirst took {crop.lost_to_thirst}, pests {crop.lost_to_pests}",
       ]
       heading = if year == 9 { "yr 10" } else { "year {year + 1}" }
-      expect panel_words(screen).ends_with(
-        "{heading} {calendar_row(game, year, year, at)} {neighbor_rows(game, year, year, at)}"
-      )
+      expect panel_words(screen)
+        .ends_with("{heading} {expected_row(game, year, at)} {neighbor_rows(game, year, at)}")
     }
   }
 }
@@ -167,4 +179,50 @@ test "Manuaba's 130 stands beside Middle, which earned it, though it has taken u
     "Manuaba L {marks(:late)} M 130",
     "Bedulu R {marks(:rains)} E 39",
   ]
+}
+
+test "the headings stand over this year's part and last year's, with the whole reason above" {
+  var app = petanu_after(whole_year)
+  _ = pick(edit app, "Manuaba")
+  expect panel_rows(press(edit app, ""))[5..18] == [
+    "Copied Late from Pujung, its",
+    "best neighbor in year 1: 137",
+    "a field to its own 130.",
+    "",
+    "        This year        Last",
+    "          JFMAMJJASOND   year",
+    "Manuaba L {marks(:late)}  M 130",
+    "shortages ········!···",
+    "Neighbors",
+    "Kedisan M {marks(:middle)}  L 119",
+    "Pujung  M {marks(:middle)}  L 137",
+    "Pejeng  M {marks(:middle)}  R 119",
+    "Mas     M {marks(:middle)}  R  95",
+  ]
+}
+
+test "a pledge changes this year's part of a row, and never last year's" {
+  var app = petanu_after(whole_year)
+  _ = pick(edit app, "Manuaba")
+  _ = press(edit app, each("p1", "p1   "))
+  expect pick(edit app, "Mas")[1] == "Manuaba E {marks(:early)} M 130"
+}
+
+test "last year's part moves on at New Year, and a past year's rows have just their own" {
+  var app = petanu_after(whole_year.repeat(2))
+  expect pick(edit app, "Mas") == [
+    "Mas L {marks(:late)} M 50",
+    "Manuaba M {marks(:middle)} L 109",
+    "Bedulu M {marks(:middle)} R 93",
+  ]
+
+  _ = press(edit app, "[[")
+  expect pick(edit app, "Mas")
+    == ["Mas R {marks(:rains)} 95", "Manuaba M {marks(:middle)} 130", "Bedulu E {marks(:early)} 39"]
+}
+
+test "the first year has nothing for last year" {
+  var app = petanu_after("")
+  expect pick(edit app, "Mas")
+    == ["Mas R {marks(:rains)}", "Manuaba M {marks(:middle)}", "Bedulu E {marks(:early)}"]
 }

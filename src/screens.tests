@@ -23,8 +23,12 @@ pub const panel_column = 51
 
 // Returns the rows of the panel beside the map.
 pub fn panel_rows(screen: Str) -> List<Text> {
-  screen.lines()[2..22]
-    .map(row => row.char_list().last_items(max(row.char_count() - panel_column, 0)).map(c => "{c}").join(""))
+  screen.lines()[2..22].map(
+    row => row.char_list()
+      .last_items(max(row.char_count() - panel_column, 0))
+      .map(c => "{c}")
+      .join("")
+  )
 }
 
 // Returns the panel's words, with its line breaks as spaces.
