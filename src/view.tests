@@ -315,3 +315,9 @@ test "q and Ctrl-C quit while the months are running" {
   _ = session.render((edit provider) => with ui.View = edit provider { show(edit app) })
   expect session.has_quit()
 }
+
+test "a terminal that cuts Manuaba's reason short says that it's too small" {
+  var app = playing()
+  screen = press(edit app, "{whole_year}\t\t\t\t\t", (60, 18))
+  expect screen.contains("Manuaba  8 fields") and screen.contains("Needs 80 by 24")
+}
