@@ -7,7 +7,8 @@ None.
 1. Water taken upstream is missing downstream, and none appears from nowhere.
 2. A village left to itself switches only to the calendar of its best neighbor, and only if that
    neighbor really did better per field.
-3. I can always see whom a village copied and why, and the numbers that I'm shown are the real ones.
+3. I can always see whom a village copied and why, or I'm told that the terminal is too small. The
+   numbers that I'm shown are the real ones.
 4. I can persuade only a few villages each year, and those that I persuade do as they promised.
 5. Neighbors who rest their fields together starve the pests.
 6. My campaign comes back as I left it, and a save that can't be read is never overwritten.
@@ -37,5 +38,7 @@ None.
 - An edited save that keeps the rules, such as with all its pests removed, is played as it stands.
 - If a move can't be saved, the screen says so and play goes on. The save is tried again at the next
   move and on quitting, and the exit code is 1 if it still fails.
+- While the terminal has under 80 columns or under 24 rows, every page and dialog says "Needs 80 by
+  24", as far as there's room. From 40 by 12 up, "Not saved" can be seen along with it.
 - If something else replaces the save during play, it's left alone, and moves count as not saved
   until it's removed or put back. The next start carries on from whatever is there.

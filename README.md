@@ -14,8 +14,8 @@ win the valley. There are three, with droughts, outbreaks and officials who want
     tmp/main                    # carries on your campaign, or starts one
     tmp/main --saves tmp/other  # keeps another campaign in that folder
 
-It needs a UTF-8 terminal of 80 by 24 or more, and looks best in color. Every move is saved, in
-`$XDG_DATA_HOME/terraces` or else `~/.local/share/terraces`.
+It needs a UTF-8 terminal of 80 by 24 or more, and looks best in color. On a smaller one it says so,
+and plays on. Every move is saved, in `$XDG_DATA_HOME/terraces` or else `~/.local/share/terraces`.
 
 | Key | What it does |
 |-|-|
@@ -72,6 +72,8 @@ those rules, such as to a village's pests, is accepted.
 - The screen. In one game that lasts through all of each valley's years, the reasons and numbers on
   the maps, panels, reports and history are the real ones, and they fit on 80 by 24. In the
   panels, reports and history, a harvest follows the letter of the calendar that earned it.
+- A smaller terminal gets a warning on every page, which never hides a failed save at 40 by 12 or
+  more.
 - The keys.
 - Each valley can be won, and none by doing nothing or by only sharing its water by fields.
 - Every kind of move is saved, and a campaign comes back after a quit, a kill or a failing disk. A

@@ -9,8 +9,8 @@ import ./calendar { month_names }
 
 const save_file = "saves/campaign.json"
 
-fn screen(game: HostProcess) -> Text {
-  var pane = tui.Pane.new(80, 24, 0)
+fn screen(game: HostProcess, columns: tui.Dimension = 80, rows: tui.Dimension = 24) -> Text {
+  var pane = tui.Pane.new(columns, rows, 0)
   _ = pane.push(game.terminal_output().bytes)
   pane.frame(0).text()
 }
@@ -123,6 +123,49 @@ test "a campaign that's put in the folder during play isn't overwritten" with sc
     game.type_text("q")
     expect game.wait_for_exit(1s) == 1 and game.terminal_output().contains("weren't saved")
     expect read_file(save_file) == other
+  })
+}
+
+// Types the keys on a terminal of 60 by 18, and waits for it to show the text and the warning.
+fn press_small(game: HostProcess, keys: Str, expected: Str) {
+  game.type_text(keys)
+  expect becomes_true(5s, () => {
+    shown = screen(game, 60, 18)
+    shown.contains(expected) and shown.contains("Needs 80 by 24")
+  })
+}
+
+fn start_small() -> HostProcess {
+  game = start()
+  game.resize(60, 18)
+  press_small(game, "", "Valley 1 of 3")
+  game
+}
+
+test "the warning comes and goes as the terminal is resized, with no key pressed" with scenarios {
+  scenarios.run(main, autostart: false, () => {
+    game = start_small()
+    press_small(game, "\r ", "February")
+
+    game.resize(80, 24)
+    press(game, "", "? help  q quit")
+    expect screen(game).contains("February") and not screen(game).contains("Needs 80 by 24")
+
+    game.resize(60, 18)
+    press_small(game, "", "February")
+  })
+}
+
+test "a small terminal saves its moves, and says so if it can't" with scenarios {
+  scenarios.run(main, autostart: false, () => {
+    var played = Game.new(:petanu)
+    game = start_small()
+    press_small(game, "\r ", "February")
+    played.play_month()
+    expect read_file(save_file) == json.encode(played)
+
+    write_file(save_file, "shopping list")
+    press_small(game, " ", "Not saved")
   })
 }
 

@@ -14,6 +14,10 @@ import ./records
 import ./troubles { Troubles }
 import ./words
 
+// The smallest terminal that every page fits on.
+const least_columns = 80
+const least_rows = 24
+
 const panel_columns = 29
 const running_month = 180ms
 
@@ -26,6 +30,16 @@ pub fn show(edit app: App) {
     replace(edit app.is_running, false) and event is :key(:char(' ' | 'y'), _)
   })
 
+  ui.with_size((columns, rows) => {
+    show_current_page(edit app)
+    show_warnings(app, columns, rows)
+  })
+
+  if is_typed('?') { app.page = :help }
+  if is_typed('q') { ui.quit() }
+}
+
+fn show_current_page(edit app: App) {
   match app.page {
     :map => {
       show_valley(app)
@@ -69,16 +83,23 @@ pub fn show(edit app: App) {
       handle_record_keys(edit app)
     }
   }
+}
 
+// These float over any page or dialog, in opposite corners so that neither hides the other.
+fn show_warnings(app: App, columns: Size, rows: Size) {
+  style = palette.white.on(palette.alarm)
   if app.save_failure is some(reason) {
-    ui.overlay(
-      :top_right,
-      () => ui.label(" Not saved: {reason} ", style: palette.white.on(palette.alarm)),
-    )
+    ui.overlay(:top_right, () => ui.label(" Not saved: {reason} ", style: style))
   }
 
-  if is_typed('?') { app.page = :help }
-  if is_typed('q') { ui.quit() }
+  if columns < least_columns or rows < least_rows {
+    needs = "Needs {least_columns} by {least_rows}"
+    padded = " {needs} "
+    ui.overlay(
+      :bottom_right,
+      () => ui.text(if padded.size <= columns { padded } else { needs }, style: style),
+    )
+  }
 }
 
 fn show_valley(app: App) {

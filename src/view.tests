@@ -309,6 +309,18 @@ test "no keys can break the game or its screen" (chapter: Chapter, choices: [u8;
   expect not press(edit app, keys).contains("…")
 }
 
+test "the keys do the same on a terminal that's too small" (
+  choices: [u8; 24],
+  columns: u8,
+  rows: u8,
+) {
+  var small = playing(), large = playing()
+  keys = choices.map(choice => any_keys[choice % any_keys.size]).join("")
+  _ = press(edit small, keys, (columns % 80, rows % 24))
+  _ = press(edit large, keys)
+  expect small == large
+}
+
 test "q and Ctrl-C quit while the months are running" {
   var app = playing(), session = ui.Session.new((80, 24))
   session.send_keys(each("yq", "y\x03"))

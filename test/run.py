@@ -49,3 +49,7 @@ assert saved["past"][0]["farms"][0]["plan"]["calendar"] == "middle", saved
 # The second sitting is on a huge screen, and visits every map and page.
 saved = play(500, 150, b"February", year + b"mmmmm[[]]h\rr\r?\rg\r q")
 assert (len(saved["past"]), saved["month"]) == (2, 1), saved
+
+# The third is on a screen that's too small, which says so and plays on.
+saved = play(60, 18, b"Needs 80 by 24", b" q")
+assert (len(saved["past"]), saved["month"]) == (2, 2), saved
