@@ -85,7 +85,7 @@ fn show_current_page(edit app: App) {
   }
 }
 
-// These float over any page or dialog, in opposite corners so that neither hides the other.
+// These float over any page or dialog, at the top and the bottom so that neither hides the other.
 fn show_warnings(app: App, columns: Size, rows: Size) {
   style = palette.white.on(palette.alarm)
   if app.save_failure is some(reason) {
