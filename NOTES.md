@@ -14,6 +14,10 @@ None.
 6. My campaign comes back as I left it, and a save that can't be read is never overwritten.
 7. Every valley can be won, and none is won by doing nothing.
 8. Wherever a harvest is shown with a calendar, I can see which calendar really earned it.
+9. Every month, each weir divides as my plan says.
+10. A forecast comes true, to the basket, if I change nothing more. So do the numbers beside a pledge
+    that I choose.
+11. Looking ahead never changes my campaign or its save.
 
 ## Other rules
 - A pledge made before January is played counts for that year, and any later one for the next. It
@@ -30,6 +34,21 @@ None.
 - A levy lowers only the valley's average, and never a village's own harvest.
 - The lake is the only source of water. Rain on the map is scenery, and unused water runs to the sea.
 - A weir is set in tenths. A measure that can't be divided goes east.
+- A weir has a usual share, and any month may have its own, which counts instead. The plan repeats
+  every year, so a change to a month already played counts from the next. A new game clears it.
+- On the map, a turn changes whichever share counts this month. On the plan's page, a month that's
+  turned has its own share, even if that equals the usual one. A turn past 0 or 10 changes nothing.
+- The plan's cursor starts on this month, at the picked weir or else the first, each time that the
+  page opens. Moving it picks nothing on the map. Only unplayed months show who would go short.
+- The plan and the forecast open from the map and from each other, are about the current year, and
+  close to the current map. No month is played on them. Once the valley is over, their keys say so.
+- The forecast is the year's report under another title, but says that a valley "would be" won or
+  lost.
+- The numbers beside a pledge are for the year that it counts for, with the plan and the other
+  pledges kept. There are none if the valley would end first, though the pledge is still taken.
+- If three others have pledged, a village's five calendars say "would refuse" and have no numbers,
+  since it wouldn't plant them (rules 8 and 10). Leaving it alone still has its numbers.
+- The map's key line has shorter words where the terminal is too narrow for all of them.
 - Nothing is random. A valley brings the same troubles each time, and announces them a year ahead.
 - A valley ends as soon as it's won, or too few years are left to win it. A lost one can be retried.
 - Only the current valley's history is kept. Starting a new game asks first, and can't be undone.
