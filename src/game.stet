@@ -12,17 +12,24 @@ import ./year { Pledges, Year, reasons_are_true }
 
 pub const pledges_a_year = 3
 
+// A weir's share in each month that has one of its own.
+pub type OwnShares = [Share?; 12]
+
 pub type Game {
   pub readonly chapter: Chapter,
   pub readonly past: List<Year> = [],
   pub readonly current: Year,
   // The month that will be played next.
   pub readonly month: Month = 0,
+  // The water plan, which repeats every year. Each weir has a usual share, which counts in the
+  // months that have none of their own.
   pub readonly shares: List<Share>,
+  pub readonly own_shares: List<OwnShares>,
   // These are for the next January that's played. Until then they can be withdrawn.
   pub readonly pledges: Pledges,
 }
   claim @shares.size == @chapter.valley().weirs.size
+  claim @own_shares.size == @shares.size
   claim @current.farms.size == @chapter.valley().villages.size
   claim @pledges.size == @current.farms.size
   claim every year in @past { year.farms.size == @current.farms.size }
@@ -54,11 +61,16 @@ pub type Game {
   claim every method { (old @past).is_prefix_of(@past) }
 
 pub fn Game.new(chapter: Chapter) -> Game {
+  claim every months in result.own_shares { months.all(own => own is none) }
+
   valley = chapter.valley()
   pledges: Pledges = List.filled(valley.villages.size, none)
   shares = valley.weirs.map(weir => weir.first_share)
-  Game { chapter, current: Year.first(chapter, pledges), shares, pledges }
+  own_shares = no_own_shares(shares.size)
+  Game { chapter, current: Year.first(chapter, pledges), shares, own_shares, pledges }
 }
+
+fn no_own_shares(weirs: Size) -> List<OwnShares> { List.filled(weirs, [none; 12]) }
 
 pub fn Game.valley(self) -> read Valley { @chapter.valley() }
 
@@ -94,10 +106,32 @@ pub fn Game.switched_to_copy(self, year: Size, village: Size) -> Size? {
 
 pub fn Game.troubles(self, year: Size) -> Troubles { troubles_in(@chapter, year) }
 
+// Returns the share that counts for a weir in a month.
+pub fn Game.share(self, weir: Size, month: Month) -> Share {
+  @own_shares[weir][month] else @shares[weir]
+}
+
+fn Game.shares_in(self, month: Month) -> List<Share> {
+  List.filled_by(@shares.size, weir => @share(weir, month))
+}
+
+// Sets a weir's usual share.
 pub fn Game.set_share(edit self, weir: Size, share: Share) {
   claim self == Game { ..old self, shares: (old @shares).with_item_at(weir, share) }
 
   @shares[weir] = share
+}
+
+// Gives a month its own share, or returns it to the usual one if that's none.
+pub fn Game.set_own_share(edit self, weir: Size, month: Month, share: Share?) {
+  claim self == Game { ..old self, own_shares: @own_shares }
+  claim every at, months in @own_shares {
+    every other, own in months {
+      own == if at == weir and other == month { share } else { (old @own_shares)[at][other] }
+    }
+  }
+
+  @own_shares[weir][month] = share
 }
 
 // The year for which pledges are being taken.
@@ -144,15 +178,23 @@ fn new_year(chapter: Chapter, past: [Year], pledges: Pledges) -> Year {
   before.following(chapter.valley(), pledges)
 }
 
-// Returns where the water goes in a month of this year, if the weirs stay as they are.
+// Returns where the water goes in a month of this year, if the plan stays as it is.
 pub fn Game.flow(self, month: Month) -> Flow {
   claim result.comes_from(troubles_in(@chapter, @past.size).water_from_lake(@chapter.lake, month))
-  claim @current.is_served_by(result, @chapter.valley(), @shares, month)
+  claim @current.is_served_by(result, @chapter.valley(), @shares_in(month), month)
+
+  // Each weir sends west the tenths that the plan gives, and all the rest east. This reads the plan
+  // itself, so that it doesn't share a slip with the code that looks up a share.
+  claim every at, weir in @chapter.valley().weirs {
+    gauge = result.gauges[weir.site]
+    gauge.to_west == gauge.arriving * (@own_shares[at][month] else @shares[at]) / 10
+      and gauge.to_east == gauge.arriving - gauge.to_west
+  }
 
   @current.flow(
     @valley(),
     @troubles(@past.size).water_from_lake(@chapter.lake, month),
-    @shares,
+    @shares_in(month),
     month,
   )
 }
@@ -215,9 +257,9 @@ pub fn Game.play_month(edit self) {
   // A pledge binds its village for just one year.
   claim if old @month == 0 { @pledges.all(pledge => pledge is none) }
 
-  // Just one month passes, in the same valley, and the weirs stay as they were set.
+  // Just one month passes, in the same valley, and the plan stays as it was, even at New Year.
   claim 12 * @past.size + @month == old (12 * @past.size + @month) + 1
-  claim @chapter == old @chapter and @shares == old @shares
+  claim @chapter == old @chapter and @shares == old @shares and @own_shares == old @own_shares
 
   spec start = old self
   spec valley = start.valley()

@@ -19,6 +19,18 @@ test "closing a branch dries out the villages on it, and no others" {
   expect dry == [true, false, true, false, false, true, false, false]
 }
 
+test "a month's own share counts instead of the usual one, every year, until it's given up" {
+  var game = Game.new(:petanu)
+  game.set_own_share(0, 0, 3)
+  for _ in 0..2 {
+    expect (game.flow(0).gauges[0].to_west, game.flow(1).gauges[0].to_west) == (90, 210)
+    finish_year(edit game)
+  }
+
+  game.set_own_share(0, 0, none)
+  expect game.flow(0).gauges[0].to_west == 210
+}
+
 test "villages copy last year's calendars, and not each other's new ones" {
   var game = Game.new(:petanu)
   finish_year(edit game)
@@ -122,11 +134,16 @@ test "one good example travels through a valley" {
   expect left_alone.past[2].planting(:early) == 0
 }
 
-type Move = turn(weir: u8, Share) | persuade(village: u8, Calendar?) | months(u8)
+type Move =
+  | turn(weir: u8, Share)
+  | plan(weir: u8, Month, Share?)
+  | persuade(village: u8, Calendar?)
+  | months(u8)
 
 fn Game.make(edit self, move: Move) {
   match move {
     :turn(weir, share) => @set_share(weir % @shares.size, share)
+    :plan(weir, month, share) => @set_own_share(weir % @shares.size, month, share)
     :persuade(village, calendar) => _ = @persuade(village % @pledges.size, calendar)
     :months(count) => for _ in 0..count % 30 {
       if @status() is :playing { @play_month() }
@@ -169,7 +186,7 @@ test "a save that breaks the rules is refused" {
   finish_year(edit game)
   game.play_month()
   var saved = game.stand_in()
-  match each(0..8) {
+  match each(0..10) {
     0 => saved.chapter = :oos
     1 => saved.shares.clear()
     2 => saved.pledges = List.filled(8, :late)
@@ -177,6 +194,8 @@ test "a save that breaks the rules is refused" {
     4 => saved.past[0].farms[3].crop.harvested -= 1
     5 => saved.past[0].farms[0].plan.reason = :unbeaten
     6 => saved.current.farms[0].crop.standing = 65_535
+    7 => saved.own_shares = no_own_shares(1)
+    8 => saved.own_shares = no_own_shares(3)
     else => saved.past.clear()
   }
 

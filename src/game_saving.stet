@@ -7,6 +7,8 @@ pub data Saved {
   current: Year,
   month: Month,
   shares: List<Share>,
+  // This is left out if no month has its own share, as in every save from before there were plans.
+  own_shares: List<OwnShares>? = none,
   pledges: Pledges,
 }
 
@@ -22,6 +24,7 @@ pub Game is StandIn {
       current: @current,
       month: @month,
       shares: @shares,
+      own_shares: if @own_shares == no_own_shares(@shares.size) { none } else { @own_shares },
       pledges: @pledges,
     }
   }
@@ -29,8 +32,9 @@ pub Game is StandIn {
   fn from_stand_in(take saved: Saved) -> Game? {
     if not (saved.fits_valley() and saved.keeps_rules() and saved.is_within_reach()) { return none }
 
-    Saved { chapter, past, current, month, shares, pledges } = take saved
-    Game { chapter, past, current, month, shares, pledges }
+    Saved { chapter, past, current, month, shares, own_shares: planned, pledges } = take saved
+    own_shares = planned else no_own_shares(shares.size)
+    Game { chapter, past, current, month, shares, own_shares, pledges }
   }
 }
 
@@ -42,6 +46,7 @@ pub proof fn every_game_is_accepted(game: Game) {
 fn Saved.fits_valley(self) -> Bool {
   valley = @chapter.valley()
   @shares.size == valley.weirs.size
+    and (@own_shares is not some(planned) or planned.size == valley.weirs.size)
     and @pledges.size == valley.villages.size
     and @current.farms.size == valley.villages.size
     and @past.all(year => year.farms.size == valley.villages.size)

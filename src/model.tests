@@ -1,6 +1,6 @@
 // A slow, plain version of the rules, which the game has to agree with after every month. It has
 // its own numbers, and takes only the valleys' descriptions from the game.
-import ./calendar { Calendar }
+import ./calendar { Calendar, Month }
 import ./chapter { Chapter, troubles_in }
 import ./game { Game }
 import ./priest { every_month }
@@ -38,6 +38,10 @@ pub fn water_needed(game: Game, month: Size, village: Size) -> Int {
   game.valley().villages[village].fields * rates(game.current.farms[village], month).water
 }
 
+pub fn tenths_west(game: Game, month: Size, weir: Size) -> Int {
+  if game.own_shares[weir][month] is some(own) { own } else { game.shares[weir] }
+}
+
 // Finds the water that reaches a site by looking upstream, where the game pours it downstream.
 pub fn water_at(game: Game, month: Size, position: Size) -> Int {
   sites = game.valley().sites
@@ -50,7 +54,7 @@ pub fn water_at(game: Game, month: Size, position: Size) -> Int {
   match sites[above].place {
     :village(at) => max(water - water_needed(game, month, at), 0)
     :weir(at) => {
-      west = water * game.shares[at] / 10
+      west = water * tenths_west(game, month, at) / 10
       if sites[above].west == position { west } else { water - west }
     }
   }
@@ -135,8 +139,8 @@ fn play_checked(edit game: Game) {
   year = before.past.size
   game.play_month()
 
-  expect (game.past.size * 12 + game.month, game.shares)
-    == (year * 12 + before.month + 1, before.shares)
+  expect (game.past.size * 12 + game.month, game.shares, game.own_shares)
+    == (year * 12 + before.month + 1, before.shares, before.own_shares)
   expect game.year(year).farms == List.filled_by(game.pledges.size, at => after_month(before, at))
   if game.month > 0 { return }
 
@@ -158,13 +162,18 @@ test "every month of every valley goes as the model says" {
   }
 }
 
-type Move = turn(weir: u8, Share) | persuade(village: u8, Calendar?) | months(u8)
+type Move =
+  | turn(weir: u8, Share)
+  | plan(weir: u8, Month, Share?)
+  | persuade(village: u8, Calendar?)
+  | months(u8)
 
 test "any play goes as the model says" (chapter: Chapter, moves: List<Move>) {
   var game = Game.new(chapter)
   for move in moves {
     match move {
       :turn(weir, share) => game.set_share(weir % game.shares.size, share)
+      :plan(weir, month, share) => game.set_own_share(weir % game.shares.size, month, share)
       :persuade(village, calendar) => _ = game.persuade(village % game.pledges.size, calendar)
       :months(count) => for _ in 0..count % 30 {
         if game.status() is :playing { play_checked(edit game) }

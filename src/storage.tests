@@ -10,6 +10,20 @@ test "a save from the first release is read, and nothing in it is lost" {
   expect json.encode(game) == sample
 }
 
+test "a save from before there were plans has no month with its own share" {
+  game = json.decode_saved<Game>(sample)
+  expect game.own_shares.map(months => months.count(own => own is none)) == [12, 12]
+}
+
+test "a saved plan needs twelve months for each weir, and shares from 0 to 10" {
+  var game = Game.new(:petanu)
+  game.set_own_share(0, 0, 3)
+  saved = json.encode(game)
+  expect json.try_decode<Game>(saved) == game
+  expect json.try_decode<Game>(saved.replace("[[3,", each("[[", "[[3,3,", "[[11,", "[[-1,")))
+    is none
+}
+
 // Returns the sample once for each number in it, with just that one replaced.
 fn edits(number: Int) -> List<Text> {
   var edited = List<Text>()
