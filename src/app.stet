@@ -1,5 +1,5 @@
 // The state of the interface, and what the player can do to it.
-import ./calendar { Calendar }
+import ./calendar { Calendar, Month }
 import ./game { Game, pledges_a_year }
 import ./layers { Layer, Lens }
 import ./river { Share }
@@ -121,6 +121,7 @@ fn depth(site: Site) -> Int {
 pub fn App.select_next(edit self) { @selected = (@selected + 1) % @game.valley().sites.size }
 
 // Sends this many more tenths of the selected weir's water west, unless a branch is already closed.
+// It turns whichever share counts this month.
 pub fn App.turn_weir(edit self, tenths: Int) {
   :weir(at) = @game.valley().sites[@selected].place else {
     @notice = "Choose a weir ▲ first, with the arrows."
@@ -129,7 +130,20 @@ pub fn App.turn_weir(edit self, tenths: Int) {
 
   @look_at_latest()
   if @game.status() is not :playing { return }
-  if Share.of(@game.shares[at] + tenths) is some(share) { @game.set_share(at, share) }
+
+  month = @game.month
+  @turn_share(at, if @game.own_shares[at][month] is none { none } else { month }, tenths)
+}
+
+// Turns a month's share, which makes it that month's own, or the usual one if there's no month.
+fn App.turn_share(edit self, weir: Size, month: Month?, tenths: Int) {
+  if month is some(own) {
+    share = Share.of(@game.share(weir, own) + tenths) else return
+    @game.set_own_share(weir, own, share)
+  } else {
+    share = Share.of(@game.shares[weir] + tenths) else return
+    @game.set_share(weir, share)
+  }
 }
 
 pub fn App.begin_persuading(edit self) {

@@ -39,8 +39,10 @@ pub fn draw(edit frame: Frame, game: Game, lens: Lens, selected: Size) {
           draw_pledge(edit frame, layout, site, promised)
         }
       }
-      :weir(at) =>
-        draw_weir(edit frame, layout, site, if is_current { game.shares[at] } else { none }, style)
+      :weir(at) => {
+        share: Share? = if is_current { game.share(at, game.month) } else { none }
+        draw_weir(edit frame, layout, site, share, style)
+      }
     }
   }
 }

@@ -129,8 +129,7 @@ fn calendar_row(game: Game, year: Year, at: Size) -> List<Run> {
   [run(name), palette.badge(calendar), run(" ")] + strip(calendar)
 }
 
-// Marks the months to come in which a village will be short of water, if the weirs stay as they
-// are.
+// Marks the months to come in which a village will be short of water, if the plan stays as it is.
 fn dry_months(game: Game, site: Size) -> List<Run> {
   List.filled_by(12, month => {
     if month < game.month { return run(" ") }
@@ -143,7 +142,7 @@ fn show_weir(game: Game, at: Size) {
   valley = game.valley()
   position = valley.weirs[at].site
   site = valley.sites[position]
-  share = game.shares[at]
+  share = game.share(at, game.month)
 
   line([run(site.name, strong), run(" weir")])
   line([
@@ -152,7 +151,13 @@ fn show_weir(game: Game, at: Size) {
     run("░".repeat(10 - share), tui.Style { color: :cyan }),
     run("{100 - share * 10}% >".pad_start(8)),
   ])
-  ui.label("")
+  ui.label(
+    if game.own_shares[at][game.month] is none {
+      "The usual share"
+    } else {
+      "{month_names[game.month][..3]}'s own share (usual {game.shares[at] * 10}%)"
+    }
+  )
   ui.label("Water sent / needed below", style: faint)
   line([run("{"West".pad_start(14)}{"East".pad_start(12)}", strong)])
   for month in game.month..12 {

@@ -2,7 +2,7 @@
 import ./app { App }
 import ./chapter { Chapter }
 import ./layers { Lens }
-import ./model { stages, water_at, water_needed, water_taken }
+import ./model { stages, tenths_west, water_at, water_needed, water_taken }
 import ./priest { every_month, finished, some_months }
 import ./screens { panel_rows, panel_words, press, squeezed }
 
@@ -115,9 +115,17 @@ test "a weir's panel has its setting, and what it will send each way in every mo
       var app = App { game, selected: weir.site }
       screen = press(edit app, "")
       rows = panel_rows(screen).map(row => squeezed(row))
-      (site, west, east) = (game.valley().sites[weir.site], game.shares[at], 10 - game.shares[at])
+      west = tenths_west(game, game.month, at)
+      (site, east) = (game.valley().sites[weir.site], 10 - west)
       expect rows[0] == "{site.name} weir" and screen.contains("{west}▲{east}")
       expect rows[1] == "< {10 * west}% {"█".repeat(west)}{"░".repeat(east)} {10 * east}% >"
+      expect rows[2]
+        == if game.own_shares[at][game.month] is none {
+          "The usual share"
+        } else {
+          "{month_names[game.month][..3]}'s own share (usual {10 * game.shares[at]}%)"
+        }
+
       for month in game.month..12 {
         figures = [site.west, site.east].map(first => branch_figures(game, month, first)).join(" ")
         expect rows[5 + month - game.month] == "{month_names[month][..3]} {figures}"

@@ -79,7 +79,20 @@ pub fn every_month(chapter: Chapter) -> List<Game> {
 pub fn finished(chapter: Chapter) -> Game { every_month(chapter)[12 * chapter.years] }
 
 // Returns that game at one month in every five, so that all years and all months are among them.
+// Each comes once as it is, and once with a plan.
 pub fn some_months(chapter: Chapter) -> List<Game> {
   every_month(chapter)
     .filter(game => (12 * game.past.size + game.month) % 5 == 0 and game.status() is :playing)
+    .flat_map(game => [game, with_uneven_plan(game)])
+}
+
+// Gives two months in three their own shares, which differ by weir and by month.
+pub fn with_uneven_plan(take game: Game) -> Game {
+  for weir in 0..game.shares.size {
+    for month in 0..12 {
+      if (weir + month) % 3 > 0 { game.set_own_share(weir, month, (3 * weir + 4 * month) % 11) }
+    }
+  }
+
+  game
 }

@@ -62,6 +62,14 @@ test "the keys turn the weir that's picked, and no other" {
   }
 }
 
+test "the map's keys turn the month's own share if it has one, and otherwise the usual one" {
+  var app = playing()
+  app.game.set_own_share(0, 0, 3)
+  expect press(edit app, ">").contains("2▲8") and app.game.shares == [7, 5]
+  expect press(edit app, " >").contains("6▲4") and app.game.shares == [6, 5]
+  expect app.game.own_shares[0][0] == 2 and app.game.own_shares[0][1] is none
+}
+
 test "a closed branch is drawn dry, and the other full" {
   expect screen_after("<<<").contains("━10▲0┈") and screen_after(">>>>>>>").contains("┈0▲10━")
 }
