@@ -25,6 +25,7 @@ pub type Page =
   | help
   | new_game
   | persuasion(village: Size)
+  | forecast
   | report(year: Size)
   | history(year: Size, village: Size)
 
@@ -57,6 +58,18 @@ pub fn App.next_month(edit self) {
   }
 }
 
+pub fn App.open_forecast(edit self) { @look_ahead(:forecast) }
+
+// Opens a page about the current year, whichever year is on the map.
+fn App.look_ahead(edit self, page: Page) {
+  if @game.status() is :playing {
+    @look_at_latest()
+    @page = page
+  } else {
+    @notice = "The valley is over."
+  }
+}
+
 pub fn App.open_report(edit self) {
   if @last_finished_year() is some(year) { @page = :report(year) }
 }
@@ -85,7 +98,7 @@ pub fn App.browse(edit self, direction: Direction) {
       (year + direction.east).clamp(0, last_year),
       (village + direction.south).clamp(0, last_village),
     )
-    :map | :briefing | :help | :new_game | :persuasion(_) => {}
+    :map | :briefing | :help | :new_game | :persuasion(_) | :forecast => {}
   }
 }
 

@@ -1,6 +1,8 @@
-// The pages that look back: one year's report, and the history of every harvest.
+// The pages of harvests: a year's report, the forecast of this year's, and the history of every
+// harvest.
 import extra/term_ui as ui
 import extra/tui { Run, Style }
+import ./forecast
 import ./game { Game }
 import ./palette { bad, black, faint, good, plain, run, strong }
 import ./panel { line }
@@ -13,7 +15,24 @@ fn harvest_cell(baskets: Int) -> Run {
 }
 
 pub fn show_report(game: Game, year: Size) {
-  show_verdict(game, year)
+  show_title(game, year, "Year {year + 1} in the {game.chapter.title} valley")
+  show_verdict(game, year, if year + 1 == game.past.size { words.standing(game) } else { "" })
+  show_harvests(game, year)
+}
+
+pub fn show_forecast(game: Game) {
+  (year, ahead) = (game.past.size, forecast.year_end(game))
+  show_title(game, year, "Forecast for year {year + 1} in the {game.chapter.title}")
+  ui.label("If you change nothing more, the year ends with this report.", style: faint)
+  show_verdict(ahead, year, words.foreseen_standing(ahead))
+  show_harvests(ahead, year)
+}
+
+fn show_title(game: Game, year: Size, title: Str) {
+  line([run("{title} ", strong), run("({words.troubles(game.troubles(year))})", faint)])
+}
+
+fn show_harvests(game: Game, year: Size) {
   has_next = year < game.latest_year()
   ui.label("")
   heading = "Village  Calendar  Harvest  Thirst  Pests"
@@ -52,16 +71,12 @@ fn next_plan(game: Game, year: Size, village: Size) -> List<Run> {
   [palette.badge(plan.calendar), run(" {reason}", if is_switch { strong } else { faint })]
 }
 
-fn show_verdict(game: Game, year: Size) {
+fn show_verdict(game: Game, year: Size, standing: Str) {
   verdict = game.verdict(year)
   goal = game.chapter.goal()
   poorest = game.valley().villages[verdict.poorest_village].name
   levy = if verdict.levy > 0 { ", after a levy of {verdict.levy}" } else { "" }
 
-  line([
-    run("Year {year + 1} in the {game.chapter.title} valley ", strong),
-    run("({words.troubles(game.troubles(year))})", faint),
-  ])
   show_condition(
     verdict.kept(),
     goal.average,
@@ -78,7 +93,7 @@ fn show_verdict(game: Game, year: Size) {
     } else {
       run("No festival.", bad)
     },
-    run(" {if year + 1 == game.past.size { words.standing(game) } else { "" }}", strong),
+    run(" {standing}", strong),
   ])
 }
 

@@ -57,3 +57,9 @@ pub fn note(screen: Str, game: Game, village: Size) -> Text {
   marks = "_*≈│┃┊ ".char_list()
   terrace(screen, game, village).char_list().filter(c => not marks.has(c)).map(c => "{c}").join("")
 }
+
+// Expects a page to give the valley's average, and its poorest village's harvest.
+pub fn expect_outcome(screen: Str, average: Int, poorest: Str, harvest: Int) {
+  expect screen.contains("The valley has {average} baskets a field")
+  expect screen.contains("The poorest village, {poorest}, has {harvest}.")
+}

@@ -63,6 +63,11 @@ fn show_current_page(edit app: App) {
       show_valley(app)
       show_persuasion(edit app, village)
     }
+    :forecast => {
+      show_page(() => records.show_forecast(app.game))
+      show_keys([("enter", "map"), ("?", "help"), ("q", "quit")])
+      if is_dismissed() { app.page = :map }
+    }
     :report(year) => {
       show_page(() => records.show_report(app.game, year))
       show_keys([("enter", "map"), ("←→", "years"), ("h", "history"), ("q", "quit")])
@@ -169,19 +174,19 @@ fn show_heading(game: Game, past_year: Size?) {
 // The troubles of the year on the map, and of the next if that's still to come.
 fn outlook(game: Game, past_year: Size?, next_title: Str) -> List<Run> {
   year = past_year else game.past.size
-  var runs = forecast(game, year, if past_year is none { "Now" } else { "Then" })
+  var runs = announcement(game, year, if past_year is none { "Now" } else { "Then" })
   if game.troubles(year).quota > 0 {
     runs.push(run(" (has {game.year(year).planting(:nonstop)})"))
   }
 
   if past_year is none and year + 1 < game.chapter.years {
-    runs += forecast(game, year + 1, "  {next_title}")
+    runs += announcement(game, year + 1, "  {next_title}")
   }
 
   runs
 }
 
-fn forecast(game: Game, year: Size, title: Str) -> List<Run> {
+fn announcement(game: Game, year: Size, title: Str) -> List<Run> {
   troubles = game.troubles(year)
   [
     run("{title}: ", faint),
@@ -201,6 +206,7 @@ fn handle_map_keys(edit app: App) {
   if is_typed('<') or is_typed(',') { app.turn_weir(1) }
   if is_typed('>') or is_typed('.') { app.turn_weir(-1) }
   if is_typed('p') { app.begin_persuading() }
+  if is_typed('f') { app.open_forecast() }
   if is_typed('m') { app.next_layer() }
   if is_typed('[') { app.look_at(app.shown_year() - 1) }
   if is_typed(']') { app.look_at(app.shown_year() + 1) }

@@ -60,6 +60,16 @@ pub fn standing(game: Game) -> Text {
   }
 }
 
+// Says the same of a game that's only foreseen, so that nobody takes the valley to be over.
+pub fn foreseen_standing(ahead: Game) -> Text {
+  match ahead.status() {
+    :playing => standing(ahead)
+    :won if ahead.chapter is :ayung => "All three valleys would be won!"
+    :won => "The valley would be won!"
+    :lost => "Too few years would be left, and the valley would be lost."
+  }
+}
+
 // Says what starting a new game would do.
 pub fn new_game(game: Game) -> Text {
   next = game.next_chapter()
