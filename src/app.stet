@@ -25,6 +25,7 @@ pub type Page =
   | help
   | new_game
   | persuasion(village: Size)
+  | plan(weir: Size, month: Month?)  // With no month, the cursor is on the usual share.
   | forecast
   | report(year: Size)
   | history(year: Size, village: Size)
@@ -58,6 +59,11 @@ pub fn App.next_month(edit self) {
   }
 }
 
+pub fn App.open_plan(edit self) {
+  weir = if @game.valley().sites[@selected].place is :weir(at) { at } else { 0 }
+  @look_ahead(:plan(weir, @game.month))
+}
+
 pub fn App.open_forecast(edit self) { @look_ahead(:forecast) }
 
 // Opens a page about the current year, whichever year is on the map.
@@ -68,6 +74,16 @@ fn App.look_ahead(edit self, page: Page) {
   } else {
     @notice = "The valley is over."
   }
+}
+
+// Moves the plan's cursor, as far as the grid's edges. The usual share comes before January.
+pub fn App.move_cursor(edit self, direction: Direction) {
+  :plan(weir, month) = @page else return
+  column = if month is some(at) { at } else { -1 }
+  @page = :plan(
+    (weir + direction.south).clamp(0, @game.shares.size - 1),
+    Month.of(min(column + direction.east, 11)),
+  )
 }
 
 pub fn App.open_report(edit self) {
@@ -98,7 +114,7 @@ pub fn App.browse(edit self, direction: Direction) {
       (year + direction.east).clamp(0, last_year),
       (village + direction.south).clamp(0, last_village),
     )
-    :map | :briefing | :help | :new_game | :persuasion(_) | :forecast => {}
+    :map | :briefing | :help | :new_game | :persuasion(_) | :plan(_, _) | :forecast => {}
   }
 }
 
@@ -149,7 +165,7 @@ pub fn App.turn_weir(edit self, tenths: Int) {
 }
 
 // Turns a month's share, which makes it that month's own, or the usual one if there's no month.
-fn App.turn_share(edit self, weir: Size, month: Month?, tenths: Int) {
+pub fn App.turn_share(edit self, weir: Size, month: Month?, tenths: Int) {
   if month is some(own) {
     share = Share.of(@game.share(weir, own) + tenths) else return
     @game.set_own_share(weir, own, share)

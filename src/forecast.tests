@@ -62,17 +62,17 @@ test "a forecast says that the valley would be won" {
   expect_to_come_true(app.game)
 }
 
-test "from a past year's map, the forecast is for the current year, and closes to its map" {
+test "from a past year's map, w and f are about the current year, and close to its map" {
   var app = App { game: Game.new(:petanu) }
   now = press(edit app, whole_year)
-  expect press(edit app, "[f").starts_with("Forecast for year 2")
+  expect press(edit app, each("[w", "[f")).contains("Forecast for year 2")
   expect press(edit app, "\r") == now
 }
 
-test "once the valley is over, f only says so" {
+test "once the valley is over, w and f only say so" {
   var app = App { game: Game.new(:petanu) }
   _ = press(edit app, whole_year.repeat(3) + "[")
   before = copy app
-  expect press(edit app, "f").contains("The valley is over.")
+  expect press(edit app, each("w", "f")).contains("The valley is over.")
   expect App { ..app, notice: "" } == before
 }

@@ -71,7 +71,7 @@ fn next_plan(game: Game, year: Size, village: Size) -> List<Run> {
   [palette.badge(plan.calendar), run(" {reason}", if is_switch { strong } else { faint })]
 }
 
-fn show_verdict(game: Game, year: Size, standing: Str) {
+pub fn show_verdict(game: Game, year: Size, standing: Str) {
   verdict = game.verdict(year)
   goal = game.chapter.goal()
   poorest = game.valley().villages[verdict.poorest_village].name

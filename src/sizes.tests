@@ -8,12 +8,14 @@ import ./words
 
 const warning = "Needs 80 by 24"
 
-const pages: [Page; 7] = [
+const pages: [Page; 9] = [
   :map,
   :briefing,
   :help,
   :new_game,
   :persuasion(0),
+  :plan(0, 0),
+  :forecast,
   :report(0),
   :history(0, 0),
 ]

@@ -2,7 +2,7 @@
 import extra/term_ui as ui
 import extra/tui { Run }
 import ./app { App, Direction }
-import ./calendar { Calendar, month_names }
+import ./calendar { Calendar, Month, month_names }
 import ./game { Game, pledges_a_year }
 import ./guide
 import ./layers
@@ -10,6 +10,7 @@ import ./map
 import ./palette { bad, faint, plain, run, strong }
 import ./panel { line }
 import ./persuasion
+import ./planner
 import ./records
 import ./troubles { Troubles }
 import ./words
@@ -63,9 +64,23 @@ fn show_current_page(edit app: App) {
       show_valley(app)
       show_persuasion(edit app, village)
     }
+    :plan(weir, month) => {
+      show_page(() => planner.show(app.game, weir, month))
+      show_keys([
+        ("enter", "map"),
+        ("←↑↓→", "pick"),
+        ("<>", "west/east"),
+        ("0", "usual"),
+        ("f", "forecast"),
+        ("?", "help"),
+        ("q", "quit"),
+      ])
+      handle_plan_keys(edit app, weir, month)
+    }
     :forecast => {
       show_page(() => records.show_forecast(app.game))
-      show_keys([("enter", "map"), ("?", "help"), ("q", "quit")])
+      show_keys([("enter", "map"), ("w", "plan"), ("?", "help"), ("q", "quit")])
+      if is_typed('w') { app.open_plan() }
       if is_dismissed() { app.page = :map }
     }
     :report(year) => {
@@ -203,9 +218,9 @@ fn show_keys(keys: [(Str, Str)]) {
 fn handle_map_keys(edit app: App) {
   if arrow() is some(direction) { app.move(direction) }
   if ui.is_pressed(:tab) { app.select_next() }
-  if is_typed('<') or is_typed(',') { app.turn_weir(1) }
-  if is_typed('>') or is_typed('.') { app.turn_weir(-1) }
+  if turn() is some(tenths) { app.turn_weir(tenths) }
   if is_typed('p') { app.begin_persuading() }
+  if is_typed('w') { app.open_plan() }
   if is_typed('f') { app.open_forecast() }
   if is_typed('m') { app.next_layer() }
   if is_typed('[') { app.look_at(app.shown_year() - 1) }
@@ -216,6 +231,14 @@ fn handle_map_keys(edit app: App) {
   if is_typed('n') { app.page = :new_game }
   if is_typed('y') { app.is_running = app.game.status() is :playing }
   if is_typed(' ') or (app.is_running and ui.every("month", running_month)) { app.next_month() }
+}
+
+fn handle_plan_keys(edit app: App, weir: Size, month: Month?) {
+  if arrow() is some(direction) { app.move_cursor(direction) }
+  if turn() is some(tenths) { app.turn_share(weir, month, tenths) }
+  if is_typed('0') and month is some(own) { app.game.set_own_share(weir, own, none) }
+  if is_typed('f') { app.open_forecast() }
+  if is_dismissed() { app.page = :map }
 }
 
 // Space does nothing here, so that holding it down doesn't run past New Year.
@@ -250,6 +273,13 @@ fn confirm_new_game(edit app: App) {
 fn is_dismissed() -> Bool { ui.is_pressed(:enter) or ui.is_pressed(:escape) }
 
 fn is_typed(key: Char) -> Bool { ui.is_pressed(:char(key)) }
+
+// Returns the tenths that a key sends west.
+fn turn() -> Int? {
+  if is_typed('<') or is_typed(',') { return 1 }
+  if is_typed('>') or is_typed('.') { return -1 }
+  none
+}
 
 fn arrow() -> Direction? {
   if ui.is_pressed(:left) { return :left }

@@ -29,7 +29,7 @@ test "Space plays a month, and the terraces flood, ripen and lie fallow" {
 test "a screen of any size can be drawn" {
   var app = playing(each(Chapter.all))
   size = (each(0, 1, 9, 31, 45), each(0, 1, 5, 12))
-  expect press(edit app, "g?\r\tp1{whole_year}h\rr\r[mmn", size) succeeds
+  expect press(edit app, "g?\rw>f\r\tp1{whole_year}h\rr\r[mmn", size) succeeds
 }
 
 test "the arrows reach every village and weir" {
@@ -306,9 +306,9 @@ test "a game isn't given up without asking" {
   expect screen_after("  n\x1b") == screen_after("  ")
 }
 
-const any_keys: [Str; 20] = [
+const any_keys: [Str; 23] = [
   "\t", "\r", "\x1b[A", "\x1b[B", "\x1b[C", "\x1b[D", "<", ">", "p2", "p5", "p0", " ",
-  "            ", "m", "[", "]", "h", "r", "n", "?",
+  "            ", "m", "[", "]", "h", "r", "n", "?", "w", "f", "0",
 ]
 
 test "no keys can break the game or its screen" (chapter: Chapter, choices: [u8; 24]) {

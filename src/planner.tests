@@ -1,0 +1,196 @@
+import json
+import ./app { App }
+import ./chapter { Chapter }
+import ./model { outcome, tenths_west, water_needed, water_taken }
+import ./priest { finish_year, some_months }
+import ./screens { expect_outcome, panel_words, press, row_of, squeezed }
+
+const up = "\x1b[A"
+const down = "\x1b[B"
+const right = "\x1b[C"
+const left = "\x1b[D"
+
+// Tirta Empul's January is turned to 3, and its February to 5.
+const two_turns = "w>>>>{right}>>"
+
+// Space stops at the report, so this plays just the rest of a year.
+const to_report = "            "
+
+fn petanu() -> App { App { game: Game.new(:petanu) } }
+
+// Returns the months under which a row of the grid has this mark.
+fn months_with(screen: Str, first_word: Str, mark: Str) -> Text {
+  [heading, row] = ["Weir", first_word].map(word => {
+    found =
+      screen.lines().first_where(text => text.words().first() == word) else panic("no such row")
+    found.pad_end(80).char_list().map(c => "{c}")
+  }) else panic("there are two rows")
+
+  var months = List<Text>()
+  for column in 0..78 {
+    name = heading[column..column + 3].join("")
+    if month_names.any(month => month.starts_with(name))
+        and row[column..column + 3].join("").contains(mark) {
+      months.push(name)
+    }
+  }
+
+  months.join(" ")
+}
+
+test "w shows the usual shares and the shortages, and changes nothing" {
+  var app = petanu()
+  screen = press(edit app, "f yw")
+  expect row_of(screen, "Tirta") == "Tirta Empul 7 [ 7 ]" + " 7".repeat(11)
+  expect row_of(screen, "Gunung") == "Gunung Kawi" + " 5".repeat(13)
+  expect months_with(screen, "Short", "!") == "Jan Feb Mar May Jul Aug Sep"
+  expect row_of(screen, "Pejeng") == "Pejeng 45 of 48 Bedulu 0 of 48"
+
+  expect press(edit app, " y") == screen and not app.is_running
+  _ = press(edit app, each("\r", "\x1b"))
+  expect app == petanu()
+}
+
+test "the page, the forecast, the panel and the harvest all follow each turn" {
+  var app = petanu()
+  first = press(edit app, "w>>>>")
+  expect row_of(first, "Tirta").starts_with("Tirta Empul 7 [ 3*] 7 7")
+  expect months_with(first, "Short", "!") == "Feb Mar May Jul Aug Sep"
+  expect_outcome(first, 127, "Bedulu", 71)
+
+  second = press(edit app, "{right}>>")
+  expect row_of(second, "Tirta").starts_with("Tirta Empul 7 3* [ 5*] 7")
+  expect months_with(second, "Short", "!") == "Mar May Jul Aug Sep"
+  expect_outcome(second, 128, "Bedulu", 73)
+
+  foreseen = press(edit app, "f")
+  for start in ["Pejeng Rains 121", "Mas Rains 104", "Bedulu Early 73"] {
+    expect squeezed(foreseen).contains(start)
+  }
+
+  expect panel_words(press(edit app, "\r"))
+    .contains("Jan 90/48 210/136 Feb 150/80 150/100 Mar 200/92 !87/124")
+  expect press(edit app, to_report).lines()[1..22] == foreseen.lines()[2..23]
+}
+
+test "the map and the page turn the same plan, and only a turn gives a month its own share" {
+  var app = petanu()
+  expect row_of(press(edit app, "{two_turns}{right.repeat(3)}<>"), "Tirta")
+    == "Tirta Empul 7 3* 5* 7 7 [ 7*]" + " 7".repeat(7)
+  expect row_of(press(edit app, "\r>w"), "Tirta")
+    == "Tirta Empul 7 [ 2*] 5* 7 7 7*" + " 7".repeat(7)
+  expect row_of(press(edit app, "\r  >w"), "Tirta")
+    == "Tirta Empul 6 2* 5* [ 6 ] 6 7*" + " 6".repeat(7)
+  expect row_of(press(edit app, "{right}{right}0"), "Tirta")
+    == "Tirta Empul 6 2* 5* 6 6 [ 6 ]" + " 6".repeat(7)
+  expect row_of(press(edit app, "{left.repeat(5)}<<<<{right.repeat(6)}<"), "Tirta")
+    == "Tirta Empul 10 2* 5* 10 10 10 [10 ]" + " 10".repeat(6)
+}
+
+test "a turn past either end changes nothing, and nor does 0 on the usual share" {
+  var app = petanu()
+  turn = each("<", ">", ",", ".")
+  _ = press(edit app, "w{turn.repeat(10)}{left}{turn.repeat(10)}")
+  before = copy app.game
+  expect before.shares == [if turn == "<" or turn == "," { 10 } else { 0 }, 5]
+  _ = press(edit app, "0{turn}{right}{turn}{right}{turn}")
+  expect app.game == before
+}
+
+test "a change to a month that's been played counts from next year" {
+  var app = petanu()
+  (turns, harvest) = each((">>>>", "95"), ("", "93"))
+  expect_outcome(press(edit app, " w{left}{turns}f"), 122, "Bedulu", 39)
+  expect_outcome(press(edit app, "\r{to_report}"), 122, "Bedulu", 39)
+  expect row_of(press(edit app, "\rf"), "Bedulu").words().get(2) == harvest
+  expect row_of(press(edit app, "\r{to_report}"), "Bedulu").words().get(2) == harvest
+}
+
+test "the cursor starts on this month, at the picked weir or else the first" {
+  for selected, site in Chapter.ayung.valley().sites {
+    var app = App { game: Game.new(:ayung), selected }
+    row = press(edit app, "   w").lines().first_where(row => row.contains("[ 5 ]"))
+      else panic("no cursor")
+    expect row.starts_with(if site.place is :weir(_) { site.name } else { "Ulun Danu" })
+    expect app.page is :plan(_, some(3))
+  }
+}
+
+test "the cursor stops at the edges, and turns only the cell that it's on" {
+  var app = petanu()
+  screen = press(edit app, "w{(down + right).repeat(15)}>")
+  expect row_of(screen, "Gunung") == "Gunung Kawi" + " 5".repeat(12) + " [ 4*]"
+  expect row_of(press(edit app, (up + left).repeat(15)), "Tirta")
+    == "Tirta Empul [ 7 ]" + " 7".repeat(12)
+}
+
+// Reads the whole page, with the cursor on one month, and expects what the model says.
+fn expect_true_page(game: Game, cursor: Month) {
+  var app = App { game, page: :plan(0, cursor) }, played = copy game
+  screen = press(edit app, "")
+  expect not screen.contains("…")
+    and months_with(screen, "now", "now") == month_names[game.month][..3]
+
+  grid = squeezed(screen.replace("[", " ").replace("]", " "))
+  for at, weir in game.valley().weirs {
+    cells = List.filled_by(12, month => {
+      mark = if game.own_shares[at][month] is none { "" } else { "*" }
+      "{tenths_west(game, month, at)}{mark}"
+    })
+
+    expect grid.contains(
+      "{game.valley().sites[weir.site].name} {game.shares[at]} {cells.join(" ")} "
+    )
+  }
+
+  var marked = List<Text>(), named = List<Text>()
+  for month in game.month..12 {
+    for at, village in game.valley().villages {
+      (taken, needed) = (water_taken(game, month, at), water_needed(game, month, at))
+      if taken == needed { continue }
+      marked.push_unique(month_names[month][..3])
+      if month == cursor { named.push("{village.name} {taken} of {needed}") }
+    }
+  }
+
+  expect months_with(screen, "Short", "!") == marked.join(" ")
+  listed = screen.cut_text("of what it needs").1 else ""
+  expect squeezed(listed.cut_text("enter map").0) == named.join(" ")
+
+  finish_year(edit played)
+  expected = outcome(played, game.past.size)
+  expect screen.contains("The valley has {expected.kept} ")
+    and screen.contains(", has {expected.poorest}.")
+  expect screen.contains(if expected.is_festival { "hold a festival!" } else { "No festival." })
+}
+
+test "the page has the real shares, shortages and verdict, in every year of every valley" {
+  for game in some_months(each(Chapter.all)) {
+    for month in 0..12 { expect_true_page(game, month) }
+  }
+}
+
+test "the page has room for a valley that's nearly all dry" {
+  var game = Game.new(each(Chapter.all))
+  finish_year(edit game)
+  share = each(0, 10)
+  for weir in 0..game.shares.size { game.set_own_share(weir, 0, share) }
+  expect_true_page(game, 0)
+}
+
+// The release before plans wrote this, in the Ayung's first January.
+const ayung_save: Str = embed "samples/ayung.json"
+
+test "a save from before there were plans shows all the Ayung's weirs and villages" {
+  var app = App.new(json.decode_saved<Game>(ayung_save))
+  expect app.game == Game.new(:ayung)
+  grid = squeezed(press(edit app, "\rw").replace("[ 5 ]", " 5 "))
+  for name in ["Ulun Danu", "Pucak Mangu", "Air Jeruk", "Kedewatan"] {
+    expect grid.contains("{name}{" 5".repeat(13)} ")
+  }
+
+  foreseen = press(edit app, "f")
+  expect_outcome(foreseen, 117, "Kesiman", 56)
+  for village in app.game.valley().villages { expect foreseen.contains("\n{village.name} ") }
+  expect press(edit app, each("w", "f"), (79, 24)).contains("Needs 80 by 24")
+}
