@@ -1,4 +1,6 @@
 // Looks ahead by playing a copy of the game, so that a forecast has no rules of its own.
+import ./calendar { Calendar }
+import ./crop { Baskets }
 import ./game { Game }
 
 // Returns the game as it will be at New Year, if the player changes nothing more.
@@ -8,4 +10,33 @@ pub fn year_end(game: Game) -> Game {
   var ahead = copy game
   for _ in game.month..12 { ahead.play_month() }
   ahead
+}
+
+// How a year turns out for one village, and for the valley after any levy.
+pub data Outcome { calendar: Calendar, harvest: Baskets, average: Int, is_festival: Bool }
+
+pub type Prospect =
+  | outcome(Outcome)
+  | refused      // Too many others have pledged.
+  | valley_ends  // It's won or lost before the year that the pledge is for.
+
+// Returns what would come of a pledge, or of leaving the village alone if the calendar is none, in
+// the year that it counts for.
+pub fn of_pledge(game: Game, village: Size, calendar: Calendar?) -> Prospect {
+  require game.status() is :playing, village < game.pledges.size
+
+  var trial = copy game
+  agrees = trial.persuade(village, calendar)
+  if trial.month > 0 { trial = year_end(trial) }
+  if trial.status() is not :playing { return :valley_ends }
+  if not agrees { return :refused }
+
+  (year, ahead) = (game.pledge_year(), year_end(trial))
+  farm = ahead.past[year].farms[village]
+  :outcome(Outcome {
+    calendar: farm.plan.calendar,
+    harvest: farm.crop.harvested,
+    average: ahead.verdict(year).kept(),
+    is_festival: ahead.had_festival(year),
+  })
 }

@@ -1,8 +1,9 @@
 import ./app { App }
 import ./calendar { month_names }
 import ./chapter { Chapter }
-import ./priest { every_month }
-import ./screens { press }
+import ./model
+import ./priest { every_month, some_months }
+import ./screens { expect_outcome, press, row_of, squeezed }
 
 test "a digit pledges the calendar beside it, for the year that the dialog names" {
   (choice, months) = (each(0..5), each(0, 1, 11, 12))
@@ -71,4 +72,83 @@ test "the heading has a star for each village that can still be persuaded, in ev
     app.page = :map
     expect press(edit app, "").lines()[0].count("★") == villages_won_over(game)
   }
+}
+
+// Returns what the dialog has beside each of its six choices.
+fn prospects(screen: Str) -> List<Text> {
+  rows = screen.lines()
+  last = rows.find_where(row => row.contains("0  Leave it")) else panic("there's no dialog")
+  start = rows[last].cut_text("0  Leave it").0.char_count() + choice_width
+  rows[last - 5..last + 1].map(
+    row => squeezed(row.char_list()[start..start + 18].map(c => "{c}").join(""))
+  )
+}
+
+// The rest of a year, and Enter to close the report.
+const rest_of_year = "            \r"
+
+test "Bedulu's choices have this year's harvests in January, and next year's after that" {
+  var app = App { game: Game.new(:petanu), selected: 9 }
+  expect prospects(press(edit app, "p"))
+    == ["39 122", "68 129", "55 127", "22 119", "45 122", "39 122"]
+  expect app.game == Game.new(:petanu)
+
+  dialog = press(edit app, "p p")
+  expect dialog.contains("For year 2.") and dialog.contains("best neighbor (R)")
+  expect prospects(dialog) == ["70 113", "20 108", "65 114", "93 110", "100 111", "93 110"]
+
+  foreseen = press(edit app, "3f")
+  expect_outcome(foreseen, 122, "Bedulu", 39)
+  expect row_of(foreseen, "Bedulu").ends_with("L ★ persuaded")
+
+  report = press(edit app, "\r{rest_of_year.repeat(2)}r")
+  expect row_of(report, "Bedulu").starts_with("Bedulu Late 65 ")
+    and report.contains("The valley has 114 ")
+}
+
+test "if the valley would end first, the dialog says so, and still takes the pledge" {
+  var app = App { game: Game.new(:petanu) }
+  dialog = press(edit app, "{rest_of_year.repeat(2)} \tp")
+  expect dialog.contains("Persuade Sebatu") and dialog.contains("The valley would end first")
+  expect prospects(dialog).all(text => text.is_empty())
+  expect press(edit app, "3").contains("Sebatu will plant Late in year 4.")
+}
+
+test "a village that would refuse has numbers only for leaving it alone" {
+  var app = App { game: Game.new(:petanu) }
+  expect prospects(press(edit app, "\tp1\tp3\tp3p")).all(text => text != "would refuse")
+  manuaba = press(edit app, "p\t\tp")
+  expect prospects(manuaba) == List<Text>.filled(5, "would refuse") + [what_came_of(app, 3, "0")]
+}
+
+// Makes a choice in the open dialog, plays on, and returns what should have stood beside it.
+fn what_came_of(take app: App, village: Size, key: Str) -> Text {
+  year = app.game.past.size + Int(app.game.month > 0)
+  was_refused = press(edit app, key).contains("Only 3 villages")
+  while app.game.past.size <= year {
+    if app.game.status() is not :playing { return "" }
+    app.next_month()
+  }
+
+  if was_refused { return "would refuse" }
+
+  ended = model.outcome(app.game, year)
+  festival = if ended.is_festival { " ●" } else { "" }
+  "{app.game.past[year].farms[village].crop.harvested} {ended.kept}{festival}"
+}
+
+test "what's beside each choice fits and comes true, in every year of every valley" {
+  var festivals = 0
+  for turn, game in some_months(each(Chapter.all)) {
+    if not game.has_year_to_plan() { continue }
+    village = turn % game.pledges.size
+    var app = App { game, selected: game.valley().villages[village].site }
+    dialog = press(edit app, "p")
+    expect app.game == game and not dialog.contains("…")
+    expect prospects(dialog)
+      == ["1", "2", "3", "4", "5", "0"].map(key => what_came_of(app, village, key))
+    festivals += prospects(dialog).count(text => text.ends_with("●"))
+  }
+
+  expect festivals > 0
 }
