@@ -44,9 +44,11 @@ pub fn show_briefing(game: Game) {
   )
 }
 
-const keys: [(Str, Str); 8] = [
+const keys: [(Str, Str); 10] = [
   ("←↑↓→ Tab", "Pick a village or a weir ▲"),
   ("< >  , .", "Send more of a weir's water west or east"),
+  ("w", "Plan each weir's months. There, 0 returns one to the usual share"),
+  ("f", "Forecast this year's report, if you change nothing more"),
   ("p", "Persuade a village. In January that's for this year, later for next"),
   ("Space  y", "Play one month, or the rest of the year"),
   ("m  [ ]", "Change the map, and look at earlier or later years"),

@@ -38,6 +38,8 @@ pub const bad = Style { color: :red, bold: true }
 
 pub fn run(text: Str, style: Style = plain) -> Run { Run { text, style } }
 
+pub fn width(runs: [Run]) -> Int { runs.sum(part => part.text.char_count()) }
+
 // How a patch of terraces is painted.
 pub data Paint { mark: Text, ground: Rgb }
 

@@ -4,7 +4,7 @@ import extra/tui { Run }
 import ./calendar { Calendar }
 import ./forecast { Prospect }
 import ./game { Game, pledges_a_year }
-import ./palette { faint, good, run, strong }
+import ./palette { faint, good, run, strong, width }
 import ./panel { line, strip }
 
 const choice_width = 49
@@ -59,7 +59,7 @@ pub fn show(game: Game, village: Size) {
 }
 
 fn show_choice(choice: [Run], prospect: Prospect) {
-  gap = run(" ".repeat(choice_width - choice.sum(part => part.text.char_count())))
+  gap = run(" ".repeat(choice_width - width(choice)))
   ending = match prospect {
     :outcome(outcome) => {
       harvests = figures("{outcome.harvest}", "{outcome.average}")

@@ -7,7 +7,7 @@ import ./game { Game, pledges_a_year }
 import ./guide
 import ./layers
 import ./map
-import ./palette { bad, faint, plain, run, strong }
+import ./palette { bad, faint, plain, run, strong, width }
 import ./panel { line }
 import ./persuasion
 import ./planner
@@ -134,16 +134,7 @@ fn show_valley(app: App) {
 
   line(if app.notice.is_empty() { layers.legend(app.lens) } else { [run(app.notice, strong)] })
   if app.game.status() is :playing {
-    show_keys([
-      ("←↑↓→", "pick"),
-      ("<>", "weir"),
-      ("p", "persuade"),
-      ("space", "month"),
-      ("y", "year"),
-      ("m", "maps"),
-      ("?", "help"),
-      ("q", "quit"),
-    ])
+    show_map_keys()
   } else {
     next = words.new_game(app.game)
     show_keys([
@@ -155,6 +146,39 @@ fn show_valley(app: App) {
       ("q", "quit"),
     ])
   }
+}
+
+const map_keys: [(Str, Str); 10] = [
+  ("←↑↓→", "pick"),
+  ("<>", "weir"),
+  ("w", "plan"),
+  ("f", "forecast"),
+  ("p", "persuade"),
+  ("space", "month"),
+  ("y", "year"),
+  ("m", "maps"),
+  ("?", "help"),
+  ("q", "quit"),
+]
+
+// The same keys, in 80 columns.
+const brief_map_keys: [(Str, Str); 9] = [
+  ("←↑↓→", ""),
+  ("<>", "weir"),
+  ("w", "plan"),
+  ("f", "forecast"),
+  ("p", "persuade"),
+  ("spc/y", "play"),
+  ("m", "map"),
+  ("?", "help"),
+  ("q", "quit"),
+]
+
+fn show_map_keys() {
+  ui.with_size(height: :fixed(1), (columns, _) => {
+    full = key_line(map_keys)
+    line(if width(full) <= columns { full } else { key_line(brief_map_keys) })
+  })
 }
 
 // A picture fills whatever room the words leave.
@@ -181,7 +205,7 @@ fn show_heading(game: Game, past_year: Size?) {
 
   ui.with_size(height: :fixed(1), (columns, _) => {
     full = outlook(game, past_year, "Next year")
-    fits = full.sum(part => part.text.char_count()) <= columns
+    fits = width(full) <= columns
     line(if fits { full } else { outlook(game, past_year, "Next") })
   })
 }
@@ -211,8 +235,16 @@ fn announcement(game: Game, year: Size, title: Str) -> List<Run> {
 
 fn show_page(content: fn()) { ui.column(height: :fill, content) }
 
-fn show_keys(keys: [(Str, Str)]) {
-  line(keys.flat_map(((key, action)) => [run(key, strong), run(" {action}  ", faint)]))
+fn show_keys(keys: [(Str, Str)]) { line(key_line(keys)) }
+
+fn key_line(keys: [(Str, Str)]) -> List<Run> {
+  hints = keys.map(((key, action)) => {
+    var hint: List<Run> = [run(key, strong)]
+    if not action.is_empty() { hint.push(run(" {action}", faint)) }
+    hint
+  })
+
+  hints.join([run("  ", faint)])
 }
 
 fn handle_map_keys(edit app: App) {

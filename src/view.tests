@@ -276,6 +276,20 @@ test "a new game opens with its briefing, and the help fits on the screen" {
   expect press(edit app, "\r").contains("? help  q quit")
 }
 
+test "the map's key line has every key at any width, and the help has w and f" {
+  var app = playing()
+  columns = each(80, 94, 95, 200)
+  expect press(edit app, "", (columns, 24)).lines()[23]
+    == if columns < 95 {
+      "←↑↓→  <> weir  w plan  f forecast  p persuade  spc/y play  m map  ? help  q quit"
+    } else {
+      "←↑↓→ pick  <> weir  w plan  f forecast  p persuade  space month  y year  m maps  ? help  q quit"
+    }
+
+  help = squeezed(press(edit app, "?"))
+  expect help.contains("w Plan each weir's months") and help.contains("f Forecast this year's")
+}
+
 test "winning a valley leads to the next, and the last to a new campaign" {
   var app = playing()
   for (offer, next) in [
