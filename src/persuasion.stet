@@ -29,7 +29,7 @@ pub fn show(game: Game, village: Size) {
     ui.label(months, style: faint)
   } else {
     name = game.valley().villages[village].name
-    ui.label("What each choice would bring, in baskets a field. ● is a festival.", style: faint)
+    ui.label("What each choice would bring, in baskets a field.", style: faint)
     ui.label(months.pad_end(choice_width) + figures(name, "Valley"), style: faint)
   }
 
@@ -63,7 +63,7 @@ fn show_choice(choice: [Run], prospect: Prospect) {
   ending = match prospect {
     :outcome(outcome) => {
       harvests = figures("{outcome.harvest}", "{outcome.average}")
-      if outcome.is_festival { run("{harvests} ●", good) } else { run(harvests) }
+      if outcome.is_festival { run("{harvests} ● festival", good) } else { run(harvests) }
     }
     :refused => run("would refuse".pad_start(2 * figure_width), faint)
     :valley_ends => run("")

@@ -79,9 +79,7 @@ fn prospects(screen: Str) -> List<Text> {
   rows = screen.lines()
   last = rows.find_where(row => row.contains("0  Leave it")) else panic("there's no dialog")
   start = rows[last].cut_text("0  Leave it").0.char_count() + choice_width
-  rows[last - 5..last + 1].map(
-    row => squeezed(row.char_list()[start..start + 18].map(c => "{c}").join(""))
-  )
+  rows[last - 5..last + 1].map(row => squeezed(row.char_list()[start..79].map(c => "{c}").join("")))
 }
 
 // The rest of a year, and Enter to close the report.
@@ -133,7 +131,7 @@ fn what_came_of(take app: App, village: Size, key: Str) -> Text {
   if was_refused { return "would refuse" }
 
   ended = model.outcome(app.game, year)
-  festival = if ended.is_festival { " ●" } else { "" }
+  festival = if ended.is_festival { " ● festival" } else { "" }
   "{app.game.past[year].farms[village].crop.harvested} {ended.kept}{festival}"
 }
 
@@ -147,8 +145,15 @@ test "what's beside each choice fits and comes true, in every year of every vall
     expect app.game == game and not dialog.contains("…")
     expect prospects(dialog)
       == ["1", "2", "3", "4", "5", "0"].map(key => what_came_of(app, village, key))
-    festivals += prospects(dialog).count(text => text.ends_with("●"))
+    festivals += prospects(dialog).count(text => text.ends_with("festival"))
   }
 
   expect festivals > 0
+}
+
+test "nothing of the panel shows beside the dialog's choices, at any width" {
+  var app = App { game: every_month(:petanu)[13] }
+  screen = press(edit app, "\t\tp", (each(80, 88, 100, 200), 24))
+  choices = screen.lines().filter(row => row.contains(" rest") or row.contains("Leave it"))
+  expect choices.size == 6 and choices.all(row => row.ends_with("│"))
 }

@@ -281,7 +281,9 @@ fn handle_record_keys(edit app: App) {
 
 fn show_persuasion(edit app: App, village: Size) {
   title = "Persuade {app.game.valley().villages[village].name}"
-  ui.dialog("persuasion", title, width: :fixed(72), () => {
+
+  // If it were narrower, the panel's harvests would show beside its rows without their calendars.
+  ui.dialog("persuasion", title, width: :fill, () => {
     persuasion.show(app.game, village)
     for at, calendar in Calendar.all {
       if is_typed(Char(u8('1' + at))) { app.persuade(village, calendar) }
