@@ -1,7 +1,9 @@
 // The forecast's page, against the report that the year really ends with.
 import ./app { App }
+import ./calendar { Month }
 import ./chapter { Chapter }
 import ./priest { some_months }
+import ./river { Share }
 import ./screens { expect_outcome, press, row_of }
 
 // Twelve months, and Enter to close the report.
@@ -39,6 +41,22 @@ test "a forecast fits on 80 by 24 and comes true, in every year of every valley"
     var pledged = copy game
     _ = pledged.persuade(game.month % game.pledges.size, :nonstop)
     expect_to_come_true(pledged)
+  }
+}
+
+// A change to the plan, a pledge, and then some months of play.
+data Turn { place: u8, month: Month, share: Share?, pledge: Calendar?, months: Month }
+
+test "a forecast comes true after any play" (chapter: Chapter, turns: [Turn; 4]) {
+  var game = Game.new(chapter)
+  for turn in turns {
+    game.set_own_share(turn.place % game.shares.size, turn.month, turn.share)
+    _ = game.persuade(turn.place % game.pledges.size, turn.pledge)
+    expect_to_come_true(game)
+    for _ in 0..turn.months {
+      game.play_month()
+      if game.status() is not :playing { return }
+    }
   }
 }
 

@@ -6,6 +6,7 @@ import server/scenarios {
   set_disk_fault, start_command, write_file,
 }
 import ./calendar { month_names }
+import ./screens { expect_outcome, row_of }
 
 const save_file = "saves/campaign.json"
 
@@ -59,8 +60,59 @@ test "each kind of move is saved by itself, as soon as it's made" with scenarios
     played.play_month()
     expect read_file(save_file) == json.encode(played)
 
-    press(game, "n\r", "Valley 1 of 3")
+    press(game, "w>", "[ 5*]")
+    played.set_own_share(0, 1, 5)
+    expect read_file(save_file) == json.encode(played)
+
+    press(game, "0", "[ 6 ]")
+    played.set_own_share(0, 1, none)
+    expect read_file(save_file) == json.encode(played)
+
+    press(game, "\rn\r", "Valley 1 of 3")
     expect read_file(save_file) == json.encode(Game.new(:petanu))
+  })
+}
+
+test "a plan lasts through a restart and New Year, until the valley is begun again" with scenarios {
+  scenarios.run(main, autostart: false, () => {
+    first = start()
+    press(first, "\rw>>>>\x1b[C>>\r   ", "April")
+    first.type_text("q")
+    expect first.wait_for_exit(1s) == 0
+
+    game = start()
+    press(game, "w", "Water plan")
+    expect row_of(screen(game), "Tirta") == "Tirta Empul 7 3* 5* 7 [ 7 ]" + " 7".repeat(8)
+    press(game, "f", "If you change nothing more")
+    expect_outcome(screen(game), 128, "Bedulu", 73)
+    foreseen = screen(game)
+    press(game, "\ry", "Year 1 in the Petanu")
+    expect screen(game).lines()[1..22] == foreseen.lines()[2..23]
+
+    press(game, "\rw", "Water plan")
+    expect row_of(screen(game), "Tirta") == "Tirta Empul 7 [ 3*] 5*" + " 7".repeat(10)
+    press(game, "f", "Forecast for year 2 in")
+    expect_outcome(screen(game), 115, "Mas", 64)
+
+    press(game, "\rn\r\rw", "Water plan")
+    expect row_of(screen(game), "Tirta") == "Tirta Empul 7 [ 7 ]" + " 7".repeat(11)
+    press(game, "f", "Forecast for year 1 in")
+    expect_outcome(screen(game), 122, "Bedulu", 39)
+  })
+}
+
+test "looking ahead neither makes a save nor changes one" with scenarios {
+  scenarios.run(main, autostart: false, () => {
+    // A save that's written again would lose its last newline.
+    if each(false, true) { write_file(save_file, json.encode(Game.new(:petanu)) + "\n") }
+    before = read_file(save_file)
+    game = start()
+    press(game, "\rf", "Forecast for year 1")
+    press(game, " yw y", "Water plan")
+    press(game, "\x1b", "January, year 1")
+    press(game, "\tp", "What each choice would bring")
+    game.type_text("pq")
+    expect game.wait_for_exit(1s) == 0 and read_file(save_file) == before
   })
 }
 

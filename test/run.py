@@ -53,3 +53,8 @@ assert (len(saved["past"]), saved["month"]) == (2, 1), saved
 # The third is on a screen that's too small, which says so and plays on.
 saved = play(60, 18, b"Needs 80 by 24", b" q")
 assert (len(saved["past"]), saved["month"]) == (2, 2), saved
+
+# The fourth gives March its own share, and the fifth only looks ahead, on the huge screen.
+planned = play(80, 24, b"March", b"w<<q")
+assert planned["own_shares"] == [[None] * 2 + [6] + [None] * 9, [None] * 12], planned
+assert play(500, 150, b"Mar's", b"f yw y\r\tppq") == planned
