@@ -60,11 +60,17 @@ pub fn App.next_month(edit self) {
 }
 
 pub fn App.open_plan(edit self) {
+  claim @game == old @game
+
   weir = if @game.valley().sites[@selected].place is :weir(at) { at } else { 0 }
   @look_ahead(:plan(weir, @game.month))
 }
 
-pub fn App.open_forecast(edit self) { @look_ahead(:forecast) }
+pub fn App.open_forecast(edit self) {
+  claim @game == old @game
+
+  @look_ahead(:forecast)
+}
 
 // Opens a page about the current year, whichever year is on the map.
 fn App.look_ahead(edit self, page: Page) {
@@ -176,6 +182,8 @@ pub fn App.turn_share(edit self, weir: Size, month: Month?, tenths: Int) {
 }
 
 pub fn App.begin_persuading(edit self) {
+  claim @game == old @game
+
   :village(at) = @game.valley().sites[@selected].place else {
     @notice = "Choose a village first, with the arrows."
     return
