@@ -21,7 +21,9 @@ and plays on. Every move is saved, in `$XDG_DATA_HOME/terraces` or else `~/.loca
 |-|-|
 | Arrows, Tab | Pick a village or a weir |
 | `<` `>` | Send more of the weir's water west or east |
-| `p` | Persuade the village to plant a calendar |
+| `w` | Plan each weir's months, and see who would go short |
+| `f` | Forecast this year's report |
+| `p` | Persuade the village to plant a calendar, and see what each would bring |
 | Space, `y` | Play one month, or the rest of the year |
 | `m` | Change the map: fields, water, pests, calendars or harvest |
 | `[` `]` | Show the map of an earlier or a later year |
@@ -30,14 +32,27 @@ and plays on. Every move is saved, in `$XDG_DATA_HOME/terraces` or else `~/.loca
 | `n` | Start this valley again, or go on once it's won |
 | `q` | Quit |
 
+Each weir has a usual share, and any month may have its own, which counts instead. The plan repeats
+every year. On the map, `<` and `>` turn whichever share counts this month. On the plan's page, the
+arrows pick a cell, `<` and `>` turn it, and `0` returns a month to the usual share. Enter or Esc
+goes back to the map.
+
 ## What's proved
 These hold for every call that returns, in any game that's begun or loaded. None of them covers the
 screen.
 - **Water.** What the villages take, and what reaches the sea, add up to what the lake gave. Each
   place receives exactly what those above passed on. A village takes what its fields need if that's
-  there, and every weir takes nothing and divides as you last set it. Each crop grows on just what
+  there, and every weir takes nothing and divides as the plan says. Each crop grows on just what
   its village took: with all its water it loses nothing to thirst, and with none it loses at least
   30 baskets that month, or dies. How much the lake gives and a field needs is only tested.
+- **The plan.** A weir divides by the month's own share if it has one, and otherwise by the usual
+  one. Setting one share changes no other, neither time nor a pledge changes any, and a new game has
+  no own shares. Which share a key turns is only tested.
+- **Forecasts.** Playing a month never changes the year's forecast, and the year ends exactly as
+  foreseen. If a pledge is given numbers, the village agrees to it, and they come true if you change
+  nothing more. Opening the plan, the forecast or a pledge's dialog leaves the game as it was. Saying
+  that a village would refuse or the valley would end first, and that looking writes no save, are
+  only tested.
 - **Copying.** In every year after the first, a village that wasn't persuaded has the calendar of a
   best neighbor who harvested strictly more, or keeps its own if none did. Every such switch has a
   neighbor recorded for it, with that neighbor's real harvest, and no move rewrites a year that has
@@ -70,8 +85,9 @@ those rules, such as to a village's pests, is accepted.
   in every month of one game in each valley and in generated play. That covers what droughts,
   outbreaks and quotas do.
 - The screen. In one game that lasts through all of each valley's years, the reasons and numbers on
-  the maps, panels, reports and history are the real ones, and they fit on 80 by 24. In the
-  panels, reports and history, a harvest follows the letter of the calendar that earned it.
+  the maps, panels, reports, history, plan, forecast and pledge's dialog are the real ones, and they
+  fit on 80 by 24. In the panels, reports and history, a harvest follows the letter of the calendar
+  that earned it.
 - A smaller terminal gets a warning on every page, which never hides a failed save at 40 by 12 or
   more.
 - The keys.
