@@ -18,11 +18,20 @@ None.
 10. A forecast comes true, to the basket, if I change nothing more. So do the numbers beside a pledge
     that I choose.
 11. Looking ahead never changes my campaign or its save.
+12. If I take back months and play them again, changing nothing, with the plan that they were first
+    played with, my campaign is just as it was.
+13. A year that has ended never changes.
 
 ## Other rules
 - A pledge made before January is played counts for that year, and any later one for the next. It
   can be changed or withdrawn until then, and binds the village for one year.
 - A pledge to keep the same calendar uses up a persuasion too. Unused ones don't carry over.
+- Taking back a month never moves a pledge to another year. Once January is taken back, this year's
+  pledges can be changed again, and the dialog, the map's stars and the persuasions left are this
+  year's. Any for next year wait: they're saved and shown in the village's panel, and can be changed
+  again once January has been played.
+- A `u` with nothing to take back leaves a past year's map on the screen. While the months are
+  running, `u` stops them and takes back the last one.
 - All villages copy at once, from the year just ended, so an example travels one neighbor a year.
 - Among neighbors who tie for best, one with the village's own calendar comes first, and then the
   first on the river.
@@ -35,7 +44,8 @@ None.
 - The lake is the only source of water. Rain on the map is scenery, and unused water runs to the sea.
 - A weir is set in tenths. A measure that can't be divided goes east.
 - A weir has a usual share, and any month may have its own, which counts instead. The plan repeats
-  every year, so a change to a month already played counts from the next. A new game clears it.
+  every year, so a change to a month already played counts from the next, unless that month is taken
+  back. A new game clears it.
 - On the map, a turn changes whichever share counts this month. On the plan's page, a month that's
   turned has its own share, even if that equals the usual one. A turn past 0 or 10 changes nothing.
 - The plan's cursor starts on this month, at the picked weir or else the first, each time that the
