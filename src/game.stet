@@ -27,18 +27,23 @@ pub type Game {
   pub readonly own_shares: List<OwnShares>,
   // These are for the next January that's played. Until then they can be withdrawn.
   pub readonly pledges: Pledges,
+  // Next year's pledges wait here once January has been taken back, until it's played again.
+  pub readonly waiting_pledges: Pledges,
 }
   claim @shares.size == @chapter.valley().weirs.size
   claim @own_shares.size == @shares.size
   claim @current.farms.size == @chapter.valley().villages.size
   claim @pledges.size == @current.farms.size
+  claim @waiting_pledges.size == @pledges.size
   claim every year in @past { year.farms.size == @current.farms.size }
 
   // Only a few villages are persuaded in any year, and they do as they promised.
   claim @pledges.count(pledge => pledge is not none) <= pledges_a_year
+  claim @waiting_pledges.count(pledge => pledge is not none) <= pledges_a_year
   claim @current.persuaded() <= pledges_a_year
   claim every year in @past { year.persuaded() <= pledges_a_year }
   claim if @month == 0 { @current.honors(@pledges) }
+  claim if @month > 0 { @waiting_pledges.all(pledge => pledge is none) }
 
   // All the others have followed their best neighbors, in every year but the first.
   claim every at in 1..@past.size { @past[at].follows(@past[at - 1], @chapter.valley()) }
@@ -64,13 +69,16 @@ pub fn Game.new(chapter: Chapter) -> Game {
   claim every months in result.own_shares { months.all(own => own is none) }
 
   valley = chapter.valley()
-  pledges: Pledges = List.filled(valley.villages.size, none)
+  pledges = no_pledges(valley.villages.size)
   shares = valley.weirs.map(weir => weir.first_share)
   own_shares = no_own_shares(shares.size)
-  Game { chapter, current: Year.first(chapter, pledges), shares, own_shares, pledges }
+  current = Year.first(chapter, pledges)
+  Game { chapter, current, shares, own_shares, pledges, waiting_pledges: pledges }
 }
 
 fn no_own_shares(weirs: Size) -> List<OwnShares> { List.filled(weirs, [none; 12]) }
+
+fn no_pledges(villages: Size) -> Pledges { List.filled(villages, none) }
 
 pub fn Game.valley(self) -> read Valley { @chapter.valley() }
 
@@ -137,6 +145,10 @@ pub fn Game.set_own_share(edit self, weir: Size, month: Month, share: Share?) {
 // The year for which pledges are being taken.
 pub fn Game.pledge_year(self) -> Size {
   if @month == 0 { @past.size } else { @past.size + 1 }
+}
+
+pub fn Game.next_years_pledges(self) -> read Pledges {
+  if @month == 0 { @waiting_pledges } else { @pledges }
 }
 
 // Whether the year that a pledge would be for can still be played.
@@ -254,8 +266,9 @@ pub fn Game.play_month(edit self) {
     and played.has_plans_of(old @current)
   claim if old @month > 0 { @pledges == old @pledges }
 
-  // A pledge binds its village for just one year.
-  claim if old @month == 0 { @pledges.all(pledge => pledge is none) }
+  // A pledge binds its village for just one year, so January leaves only those for the next.
+  claim if old @month == 0 { @pledges == old @waiting_pledges }
+  claim @waiting_pledges.all(pledge => pledge is none)
 
   // Just one month passes, in the same valley, and the plan stays as it was, even at New Year.
   claim 12 * @past.size + @month == old (12 * @past.size + @month) + 1
@@ -284,7 +297,9 @@ pub fn Game.play_month(edit self) {
 
   (troubles, flow) = (@troubles(@past.size), @flow(@month))
   @current.work(@chapter.valley(), troubles, @month, flow)
-  if @month == 0 { @pledges = List.filled(@pledges.size, none) }
+  if @month == 0 {
+    @pledges = replace(edit @waiting_pledges, no_pledges(@pledges.size))
+  }
 
   if @month < 11 {
     @month += 1
@@ -294,4 +309,14 @@ pub fn Game.play_month(edit self) {
     @current = new_year(@chapter, @past, @pledges)
     @month = 0
   }
+}
+
+// Takes back the last month, given the game as it was just before that was played. The plan and the
+// pledges stay as they are now.
+pub fn Game.take_back(edit self, before: Game) {
+  require before.chapter == @chapter, before.past == @past, before.month + 1 == @month
+
+  @current = before.current
+  @month = before.month
+  if @month == 0 { @waiting_pledges = replace(edit @pledges, before.pledges) }
 }

@@ -76,6 +76,38 @@ test "a village that's released goes back to the neighbor that it would have cop
   expect game == left_alone
 }
 
+test "any month but December can be taken back, in every year of every valley" {
+  for before in every_month(each(Chapter.all)) {
+    if before.month == 11 or before.status() is not :playing { continue }
+    var game = copy before
+    game.play_month()
+    game.take_back(before)
+    expect game == before
+  }
+}
+
+test "taking back January leaves each pledge with its own year, even with three in both" {
+  var game = Game.new(:petanu)
+  for village in 0..3 { expect game.persuade(village, :rains) }
+  january = copy game
+  game.play_month()
+  for village in 2..5 { expect game.persuade(village, :nonstop) }
+  february = copy game
+
+  game.take_back(january)
+  expect game.pledges == january.pledges and game.calendars() == january.calendars()
+  expect game.next_years_pledges() == february.pledges and not game.persuade(3, :rains)
+  game.play_month()
+  expect game == february
+
+  game.take_back(january)
+  expect game.persuade(2, none)
+  finish_year(edit game)
+  expect game.past[0].persuaded() == 2 and game.current.honors(february.pledges)
+  finish_year(edit game)
+  expect game.current.persuaded() == 0
+}
+
 // Shares out the first valley's water, and starts bringing its villages into step.
 fn keep_in_step(edit game: Game) {
   share_by_fields(edit game)
@@ -200,6 +232,25 @@ test "a save that breaks the rules is refused" {
   }
 
   expect Game.from_stand_in(saved) is none
+}
+
+test "a save has pledges waiting only in January, and for at most three of its villages" {
+  january = Game.new(:petanu)
+  var game = copy january
+  game.play_month()
+  for village in 0..3 { expect game.persuade(village, :late) }
+  february = game.stand_in()
+  game.take_back(january)
+  expect json.try_decode<Game>(json.encode(game)) == game
+
+  four = february.pledges[..7] + [february.pledges[0]]
+  edited = each(
+    Saved { ..february, waiting_pledges: february.pledges },
+    Saved { ..game.stand_in(), waiting_pledges: four },
+    Saved { ..game.stand_in(), waiting_pledges: no_pledges(7) },
+    Saved { ..game.stand_in(), waiting_pledges: no_pledges(9) },
+  )
+  expect Game.from_stand_in(edited) is none
 }
 
 // Sebatu plants Middle, so in February it's bare, and in March its first crop is standing.

@@ -10,6 +10,8 @@ pub data Saved {
   // This is left out if no month has its own share, as in every save from before there were plans.
   own_shares: List<OwnShares>? = none,
   pledges: Pledges,
+  // This is left out unless January was taken back with a pledge for next year.
+  waiting_pledges: Pledges? = none,
 }
 
 pub Game is Json { is_saved = true }
@@ -26,15 +28,31 @@ pub Game is StandIn {
       shares: @shares,
       own_shares: if @own_shares == no_own_shares(@shares.size) { none } else { @own_shares },
       pledges: @pledges,
+      waiting_pledges: if @waiting_pledges == no_pledges(@pledges.size) {
+        none
+      } else {
+        @waiting_pledges
+      },
     }
   }
 
   fn from_stand_in(take saved: Saved) -> Game? {
     if not (saved.fits_valley() and saved.keeps_rules() and saved.is_within_reach()) { return none }
 
-    Saved { chapter, past, current, month, shares, own_shares: planned, pledges } = take saved
+    Saved {
+      chapter,
+      past,
+      current,
+      month,
+      shares,
+      own_shares: planned,
+      pledges,
+      waiting_pledges: waiting,
+    } = take saved
+
     own_shares = planned else no_own_shares(shares.size)
-    Game { chapter, past, current, month, shares, own_shares, pledges }
+    waiting_pledges = waiting else no_pledges(pledges.size)
+    Game { chapter, past, current, month, shares, own_shares, pledges, waiting_pledges }
   }
 }
 
@@ -48,13 +66,17 @@ fn Saved.fits_valley(self) -> Bool {
   @shares.size == valley.weirs.size
     and (@own_shares is not some(planned) or planned.size == valley.weirs.size)
     and @pledges.size == valley.villages.size
+    and (@waiting_pledges is not some(waiting) or waiting.size == valley.villages.size)
     and @current.farms.size == valley.villages.size
     and @past.all(year => year.farms.size == valley.villages.size)
 }
 
 fn Saved.keeps_rules(self) -> Bool {
   valley = @chapter.valley()
+  may_wait = if @month == 0 { pledges_a_year } else { 0 }
   @pledges.count(pledge => pledge is not none) <= pledges_a_year
+    and (@waiting_pledges is not some(waiting)
+      or waiting.count(pledge => pledge is not none) <= may_wait)
     and @current.persuaded() <= pledges_a_year
     and @past.all(year => year.persuaded() <= pledges_a_year)
     and (@month > 0 or @current.honors(@pledges))
