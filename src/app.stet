@@ -1,5 +1,5 @@
 // The state of the interface, and what the player can do to it.
-import ./calendar { Calendar, Month }
+import ./calendar { Calendar, Month, month_names }
 import ./game { Game, pledges_a_year }
 import ./layers { Layer, Lens }
 import ./river { Share }
@@ -7,6 +7,8 @@ import ./valley { Site }
 
 pub data App {
   game: Game,
+  // The game as it was before each month that can be taken back, oldest first. This isn't saved.
+  earlier: List<Game> = [],
   // One of the valley's sites.
   selected: Size = 0,
   lens: Lens = Lens {},
@@ -51,12 +53,31 @@ pub fn App.start_new_game(edit self) {
 pub fn App.next_month(edit self) {
   if @game.status() is not :playing { return }
 
+  @earlier.push(@game)
   @game.play_month()
   @look_at_latest()
   if @game.month == 0 {
+    @earlier.clear()
     @is_running = false
     @page = :report(@game.past.size - 1)
   }
+}
+
+pub fn App.take_back_month(edit self) {
+  before = @earlier.pop() else {
+    @notice = "There's nothing to take back: {why_final(@game)}."
+    return
+  }
+
+  @game.take_back(before)
+  @look_at_latest()
+  @notice = "{month_names[@game.month]} was taken back."
+}
+
+fn why_final(game: Game) -> Str {
+  if game.status() is not :playing { return "the valley is over" }
+  if game.month == 0 { return "no month of this year has been played" }
+  "last month was played in an earlier sitting"
 }
 
 pub fn App.open_plan(edit self) {

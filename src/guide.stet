@@ -44,13 +44,14 @@ pub fn show_briefing(game: Game) {
   )
 }
 
-const keys: [(Str, Str); 10] = [
+const keys: [(Str, Str); 11] = [
   ("←↑↓→ Tab", "Pick a village or a weir ▲"),
   ("< >  , .", "Send more of a weir's water west or east"),
   ("w", "Plan each weir's months. There, 0 returns one to the usual share"),
   ("f", "Forecast this year's report, if you change nothing more"),
   ("p", "Persuade a village. In January that's for this year, later for next"),
   ("Space  y", "Play one month, or the rest of the year"),
+  ("u", "Take back a month of this year. Your plan and pledges stay"),
   ("m  [ ]", "Change the map, and look at earlier or later years"),
   ("h  r", "The history of every harvest, and last year's report"),
   ("g  n", "This valley's goal, and a new start or the next valley"),

@@ -60,7 +60,7 @@ fn show_village(game: Game, at: Size) {
   ui.label(words.losses(farm.crop))
   ui.label("")
   ui.text(words.why(game, game.past.size, at))
-  if game.month > 0 and game.pledges[at] is some(promised) {
+  if game.next_years_pledges()[at] is some(promised) {
     ui.label("★ Pledged {promised.title} next year")
   }
 

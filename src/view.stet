@@ -261,6 +261,7 @@ fn handle_map_keys(edit app: App) {
   if is_typed('h') { app.open_history() }
   if is_typed('g') { app.page = :briefing }
   if is_typed('n') { app.page = :new_game }
+  if is_typed('u') { app.take_back_month() }
   if is_typed('y') { app.is_running = app.game.status() is :playing }
   if is_typed(' ') or (app.is_running and ui.every("month", running_month)) { app.next_month() }
 }

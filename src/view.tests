@@ -320,9 +320,9 @@ test "a game isn't given up without asking" {
   expect screen_after("  n\x1b") == screen_after("  ")
 }
 
-const any_keys: [Str; 23] = [
+const any_keys: [Str; 24] = [
   "\t", "\r", "\x1b[A", "\x1b[B", "\x1b[C", "\x1b[D", "<", ">", "p2", "p5", "p0", " ",
-  "            ", "m", "[", "]", "h", "r", "n", "?", "w", "f", "0",
+  "            ", "m", "[", "]", "h", "r", "n", "?", "w", "f", "0", "u",
 ]
 
 test "no keys can break the game or its screen" (chapter: Chapter, choices: [u8; 24]) {
