@@ -1,5 +1,6 @@
 // Taking back months, as the player sees it.
 import extra/term_ui as ui
+import ./chapter { Chapter }
 import ./priest
 import ./screens { expect_outcome, panel_words, press, row_of, squeezed }
 import ./view
@@ -58,6 +59,24 @@ test "a pledge for next year stays for next year, however many months are taken 
   report = press(edit app, "\r{twelve_months}")
   expect report.contains("The valley has 114 baskets")
     and row_of(report, "Bedulu").contains("Late 65")
+}
+
+test "months that are taken back and played again leave the campaign as it was" {
+  for game in priest.some_months(each(Chapter.all)) {
+    var app = App { game }
+    while app.game.month < 11 {
+      app.persuade(app.game.month % 3, Calendar.all[app.game.month % 5])
+      app.next_month()
+    }
+
+    december = copy app.game
+    for months in 1..=11 - game.month {
+      for _ in 0..months { app.take_back_month() }
+      expect app.game.month == 11 - months
+      for _ in 0..months { app.next_month() }
+      expect app.game == december
+    }
+  }
 }
 
 test "u leaves a year that has ended alone, and returns from its map only by taking a month back" {

@@ -101,6 +101,59 @@ test "a plan lasts through a restart and New Year, until the valley is begun aga
   })
 }
 
+test "taking back a month is saved, and taking back nothing isn't" with scenarios {
+  scenarios.run(main, autostart: false, () => {
+    game = start()
+    press(game, "\r u", "January was taken back")
+    expect read_file(save_file) == json.encode(Game.new(:petanu))
+    if each(false, true) {
+      press(game, "            \r".repeat(3), "start the Petanu again")
+    }
+
+    // A save that's written again would come back.
+    remove_file(save_file)
+    press(game, "u", "nothing to take back")
+    game.type_text("q")
+    expect game.wait_for_exit(1s) == 0 and read_file(save_file) is none
+  })
+}
+
+test "only the months played since the program started can be taken back" with scenarios {
+  scenarios.run(main, autostart: false, () => {
+    first = start()
+    press(first, "\r    u", "April was taken back")
+    first.type_text("q")
+    expect first.wait_for_exit(1s) == 0
+
+    game = start()
+    press(game, "", "April, year 1")
+    press(game, "u", "nothing to take back: last month was played in an earlier sitting.")
+    expect screen(game).contains("April, year 1")
+    press(game, "  wufu?u\r" + "\t".repeat(9) + "pu", "Persuade Bedulu")
+    press(game, "p", "June, year 1")
+    press(game, "uuu", "nothing to take back")
+    expect screen(game).contains("April, year 1")
+  })
+}
+
+test "both years' pledges last through a restart in a January that was taken back" with scenarios {
+  scenarios.run(main, autostart: false, () => {
+    first = start()
+    press(first, "\r\tp2 p3", "will plant Late in year 2")
+    february = read_file(save_file)
+    press(first, "u", "January was taken back")
+    first.signal(:kill)
+    expect first.wait_for_exit(1s) is not none
+
+    game = start()
+    press(game, "\t", "Sebatu  12 fields")
+    expect screen(game).contains("January, year 1")
+    expect screen(game).contains("★M") and screen(game).contains("Pledged Late next year")
+    press(game, " ", "February")
+    expect read_file(save_file) == february
+  })
+}
+
 test "looking ahead neither makes a save nor changes one" with scenarios {
   scenarios.run(main, autostart: false, () => {
     // A save that's written again would lose its last newline.

@@ -1,5 +1,7 @@
 // A slow, plain version of the rules, which the game has to agree with after every month. It has
 // its own numbers, and takes only the valleys' descriptions from the game.
+import json
+import ./app { App }
 import ./calendar { Calendar, Month }
 import ./chapter { Chapter, troubles_in }
 import ./game { Game }
@@ -178,6 +180,68 @@ test "any play goes as the model says" (chapter: Chapter, moves: List<Move>) {
       :months(count) => for _ in 0..count % 30 {
         if game.status() is :playing { play_checked(edit game) }
       }
+    }
+  }
+}
+
+type Count = Int where 1 <= it <= 12
+
+type Step =
+  | plan(weir: u8, Month, Share?)
+  | turn(weir: u8, Share)
+  | persuade(village: u8, Calendar?)
+  | play(Count)
+  | take_back(Count)
+  | restart
+
+// This keeps each pledge under its year and the farms under their date, so nothing has to move.
+test "any play with months taken back goes as the model says" (
+  chapter: Chapter,
+  steps: [Step; 20],
+) {
+  var app = App.new(Game.new(chapter)), date = 0, started = 0
+  var pledged = Map<(Int, Int), Calendar>(), farms_on = Map<Int, List<Farm>>()
+  (weirs, villages) = (app.game.shares.size, app.game.pledges.size)
+  for step in steps {
+    match step {
+      :plan(weir, month, share) => app.game.set_own_share(weir % weirs, month, share)
+      :turn(weir, share) => app.game.set_share(weir % weirs, share)
+      :persuade(village, calendar) => if app.game.persuade(village % villages, calendar) {
+        key = (date.ceil_div(12), village % villages)
+        if calendar is some(promised) {
+          pledged[key] = promised
+        } else {
+          _ = pledged.swap_remove(key)
+        }
+      }
+      :play(count) => for _ in 0..count {
+        if app.game.status() is not :playing { break }
+        farms_on[date] = app.game.current.farms
+        var expected = copy app.game
+        play_checked(edit expected)
+        app.next_month()
+        expect app.game == expected
+        date += 1
+      }
+      :take_back(count) => {
+        before = copy app.game
+        farms_on[date] = before.current.farms
+        for _ in 0..count { app.take_back_month() }
+        date = max(date - count, max(started, date - date % 12))
+        expect app.game.current.farms == farms_on.get(date) and app.game.past == before.past
+        expect app.game.shares == before.shares and app.game.own_shares == before.own_shares
+      }
+      :restart => {
+        app = App.new(json.decode_saved<Game>(json.encode(app.game)))
+        started = date
+      }
+    }
+
+    expect (app.game.past.size, app.game.month) == (date / 12, date % 12)
+    for at, farm in app.game.current.farms {
+      expect pledged.get((date / 12, at))
+        == if farm.plan.reason is :persuaded { farm.plan.calendar } else { none }
+      expect pledged.get((date / 12 + 1, at)) == app.game.next_years_pledges()[at]
     }
   }
 }

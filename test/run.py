@@ -58,3 +58,6 @@ assert (len(saved["past"]), saved["month"]) == (2, 2), saved
 planned = play(80, 24, b"March", b"w<<q")
 assert planned["own_shares"] == [[None] * 2 + [6] + [None] * 9, [None] * 12], planned
 assert play(500, 150, b"Mar's", b"f yw y\r\tppq") == planned
+
+# The sixth plays on to December, and takes back all that it can, which is just its own months.
+assert play(500, 150, b"March", b" " * 9 + b"u" * 11 + b"q") == planned
