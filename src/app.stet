@@ -64,6 +64,10 @@ pub fn App.next_month(edit self) {
 }
 
 pub fn App.take_back_month(edit self) {
+  // A year that has ended is final, and so is a valley that's won or lost.
+  claim @game.past == old @game.past
+  claim if old @game.month == 0 or (old @game).status() is not :playing { @game == old @game }
+
   before = @earlier.pop() else {
     @notice = "There's nothing to take back: {why_final(@game)}."
     return

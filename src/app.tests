@@ -1,6 +1,7 @@
 // Taking back months, as the player sees it.
 import extra/term_ui as ui
 import ./chapter { Chapter }
+import ./game { replayed }
 import ./priest
 import ./screens { expect_outcome, panel_words, press, row_of, squeezed }
 import ./view
@@ -70,6 +71,7 @@ test "months that are taken back and played again leave the campaign as it was" 
     }
 
     december = copy app.game
+    expect replayed(december, app.earlier) == december
     for months in 1..=11 - game.month {
       for _ in 0..months { app.take_back_month() }
       expect app.game.month == 11 - months

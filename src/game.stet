@@ -316,7 +316,41 @@ pub fn Game.play_month(edit self) {
 pub fn Game.take_back(edit self, before: Game) {
   require before.chapter == @chapter, before.past == @past, before.month + 1 == @month
 
+  claim @current == before.current and @month == before.month and @past == old @past
+  claim @chapter == old @chapter and @shares == old @shares and @own_shares == old @own_shares
+
+  // No pledge is lost, or moves to another year.
+  claim @next_years_pledges() == (old self).next_years_pledges()
+  claim if @month == 0 { @pledges == before.pledges } else { @pledges == old @pledges }
+
   @current = before.current
   @month = before.month
   if @month == 0 { @waiting_pledges = replace(edit @pledges, before.pledges) }
+}
+
+// Takes back a month for each of the earlier games, and plays them all again. Returns none unless
+// those games led to this one. This is here only to be proved, since a claim can't make moves
+// itself.
+pub fn replayed(game: Game, earlier: [Game]) -> Game? {
+  claim if result is some(again) { again == game }
+
+  before = earlier.last() else return game
+  if not before.led_to(game) { return none }
+
+  var taken_back = copy game
+  taken_back.take_back(before)
+  var played = try replayed(taken_back, earlier[..earlier.size - 1])
+  prove played.flow(before.month) == before.flow(before.month)
+  played.play_month()
+  prove every at, farm in played.current.farms { farm == game.current.farms[at] }
+  prove every at, pledge in played.waiting_pledges { pledge == game.waiting_pledges[at] }
+  played
+}
+
+// Whether playing this month gave the later game its farms, with the shares that its plan still has
+// for that month. Its pledges and the rest of its plan may have changed in any way.
+fn Game.led_to(self, later: Game) -> Bool {
+  var played = copy self
+  played.play_month()
+  played.current == later.current and @shares_in(@month) == later.shares_in(@month)
 }
