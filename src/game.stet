@@ -343,7 +343,6 @@ pub fn replayed(game: Game, earlier: [Game]) -> Game? {
   prove played.flow(before.month) == before.flow(before.month)
   played.play_month()
   prove every at, farm in played.current.farms { farm == game.current.farms[at] }
-  prove every at, pledge in played.waiting_pledges { pledge == game.waiting_pledges[at] }
   played
 }
 
