@@ -25,6 +25,7 @@ and plays on. Every move is saved, in `$XDG_DATA_HOME/terraces` or else `~/.loca
 | `f` | Forecast this year's report |
 | `p` | Persuade the village to plant a calendar, and see what each would bring |
 | Space, `y` | Play one month, or the rest of the year |
+| `u` | Take back the last month played |
 | `m` | Change the map: fields, water, pests, calendars or harvest |
 | `[` `]` | Show the map of an earlier or a later year |
 | `h`, `r` | The history of every harvest, and last year's report |
@@ -36,6 +37,10 @@ Each weir has a usual share, and any month may have its own, which counts instea
 every year. On the map, `<` and `>` turn whichever share counts this month. On the plan's page, the
 arrows pick a cell, `<` and `>` turn it, and `0` returns a month to the usual share. Enter or Esc
 goes back to the map.
+
+On the map, each `u` takes back one more month, as far as January of this year or the month in which
+you last started the program. Your plan stays as it's now set, and each pledge stays with the year
+that it was made for. A year that has ended is final.
 
 ## What's proved
 These hold for every call that returns, in any game that's begun or loaded. None of them covers the
@@ -60,8 +65,8 @@ screen.
   words are only tested.
 - **Persuasion.** At most three villages are persuaded in a year, and a village refuses only if
   three others have pledged. A persuaded village plants as it pledged, for just that year, and no
-  calendar changes once its year has begun. Turning you away when there's no year left to plan is
-  only tested.
+  calendar changes once its year has begun, unless January is taken back. Turning you away when
+  there's no year left to plan is only tested.
 - **Pests.** Each month, every neighbor passes on a share of its pests. If a village and all its
   neighbors rest, the month leaves it at most a fifth of the worst infestation among them, or the 1%
   that always survives. An outbreak overrides both with a plague, and New Year changes nothing. How
@@ -70,6 +75,11 @@ screen.
   to thirst or to pests, and none is harvested before it's ripe.
 - **Time.** Months pass one at a time, and none is played once the valley is won or lost. Deciding
   that it's won or lost is only tested.
+- **Taking back.** It restores the date and every village from a copy of the game, and changes
+  neither the plan nor next year's pledges. January gets its own pledges back. Months that are taken
+  back and played again, with the plan that they first had and no other change, leave the game just
+  as it was. It never changes a year that has ended, or any game that's in January or over. That the
+  right copy is kept for each month, and none after a restart, is only tested.
 - **Saves.** No game fails the checks that are made on a save, so one that's accepted can't be played
   into one that's refused. Nothing is saved until a folder has been locked, and its save has been
   read or found missing. That it's the same folder, that it stays locked, and writing and reading
@@ -83,7 +93,7 @@ those rules, such as to a village's pests, is accepted.
 ## What's only tested
 - Water, rice, pests, copying, levies and festivals agree with a plain model (src/model.tests),
   in every month of one game in each valley and in generated play. That covers what droughts,
-  outbreaks and quotas do.
+  outbreaks and quotas do, and months that are taken back among other moves and restarts.
 - The screen. In one game that lasts through all of each valley's years, the reasons and numbers on
   the maps, panels, reports, history, plan, forecast and pledge's dialog are the real ones, and they
   fit on 80 by 24. In the panels, reports and history, a harvest follows the letter of the calendar
