@@ -8,7 +8,7 @@ import ./valley { Site }
 pub data App {
   game: Game,
   // The game as it was before each month that can be taken back, oldest first. This isn't saved.
-  earlier: List<Game> = [],
+  earlier: List<Frozen<Game>> = [],
   // One of the valley's sites.
   selected: Size = 0,
   lens: Lens = Lens {},
@@ -53,7 +53,7 @@ pub fn App.start_new_game(edit self) {
 pub fn App.next_month(edit self) {
   if @game.status() is not :playing { return }
 
-  @earlier.push(@game)
+  @earlier.push(Frozen.of(@game))
   @game.play_month()
   @look_at_latest()
   if @game.month == 0 {
@@ -73,7 +73,7 @@ pub fn App.take_back_month(edit self) {
     return
   }
 
-  @game.take_back(before)
+  @game.take_back(before.value)
   @look_at_latest()
   @notice = "{month_names[@game.month]} was taken back."
 }

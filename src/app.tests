@@ -71,7 +71,7 @@ test "months that are taken back and played again leave the campaign as it was" 
     }
 
     december = copy app.game
-    expect replayed(december, app.earlier) == december
+    expect replayed(december, app.earlier.map(before => before.value)) == december
     for months in 1..=11 - game.month {
       for _ in 0..months { app.take_back_month() }
       expect app.game.month == 11 - months
