@@ -43,16 +43,16 @@ you last started the program. Your plan stays as it's now set, and each pledge s
 that it was made for. A year that has ended is final.
 
 ## What's proved
-These hold for every call that returns, in any game that's begun or loaded. None of them covers the
-screen.
+These hold in any game, new or loaded, unless the program crashes or hangs. They're about the game's
+moves. Which move a key makes, and what the screen shows, are only tested.
 - **Water.** What the villages take, and what reaches the sea, add up to what the lake gave. Each
   place receives exactly what those above passed on. A village takes what its fields need if that's
   there, and every weir takes nothing and divides as the plan says. Each crop grows on just what
   its village took: with all its water it loses nothing to thirst, and with none it loses at least
   30 baskets that month, or dies. How much the lake gives and a field needs is only tested.
 - **The plan.** A weir divides by the month's own share if it has one, and otherwise by the usual
-  one. Setting one share changes no other, neither time nor a pledge changes any, and a new game has
-  no own shares. Which share a key turns is only tested.
+  one. Setting one share changes no other. Playing a month or taking a pledge changes none. In a new
+  game, every month has the usual share.
 - **Forecasts.** Playing a month never changes the year's forecast, and the year ends exactly as
   foreseen. If a pledge is given numbers, the village agrees to it, and they come true if you change
   nothing more. Opening the plan, the forecast or a pledge's dialog leaves the game as it was. Saying
@@ -61,29 +61,28 @@ screen.
 - **Copying.** In every year after the first, a village that wasn't persuaded has the calendar of a
   best neighbor who harvested strictly more, or keeps its own if none did. Every such switch has a
   neighbor recorded for it, with that neighbor's real harvest, and no move rewrites a year that has
-  ended. Neighbors are always mutual. Who they are, how ties are broken, and putting the reason into
-  words are only tested.
-- **Persuasion.** At most three villages are persuaded in a year, and a village refuses only if
-  three others have pledged. A persuaded village plants as it pledged, for just that year, and no
-  calendar changes once its year has begun, unless January is taken back. Turning you away when
-  there's no year left to plan is only tested.
-- **Pests.** Each month, every neighbor passes on a share of its pests. If a village and all its
-  neighbors rest, the month leaves it at most a fifth of the worst infestation among them, or the 1%
-  that always survives. An outbreak overrides both with a plague, and New Year changes nothing. How
-  fast pests breed on rice, and finding an outbreak's village, are only tested.
+  ended. Neighbors are always mutual. Who they are, and how ties are broken, are only tested.
+- **Persuasion.** At most three villages are persuaded in a year, and a village refuses only if you
+  have no persuasions left. A persuaded village plants as it pledged, for just that year. No
+  calendar changes once its year has begun, unless January is taken back. Counting the persuasions
+  that you have left, and turning you away when there's no year left to plan, are only tested.
+- **Pests.** If a village and all its neighbors rest for a month, it's left with at most a fifth of
+  the worst infestation among them, or the 1% that always survives. The exception is an outbreak,
+  which brings its village a plague. New Year leaves the pests as they are. Every neighbor also
+  passes on a share of its pests each month, but that's only tested. So are how fast pests breed on
+  rice, and which village an outbreak strikes.
 - **Harvests.** Every basket that a village's calendar has planted is standing, harvested, or lost
   to thirst or to pests, and none is harvested before it's ripe.
 - **Time.** Months pass one at a time, and none is played once the valley is won or lost. Deciding
   that it's won or lost is only tested.
-- **Taking back.** It restores the date and every village from a copy of the game, and changes
-  neither the plan nor next year's pledges. January gets its own pledges back. Months that are taken
-  back and played again, with the plan that they first had and no other change, leave the game just
-  as it was. It never changes a year that has ended, or any game that's in January or over. That the
-  right copy is kept for each month, and none after a restart, is only tested.
-- **Saves.** No game fails the checks that are made on a save, so one that's accepted can't be played
-  into one that's refused. Nothing is saved until a folder has been locked, and its save has been
-  read or found missing. That it's the same folder, that it stays locked, and writing and reading
-  the JSON, are only tested.
+- **Taking back.** The date and every village go back to a copy of the game from a month earlier.
+  Your plan and next year's pledges stay, and January gets its own pledges back. If you play the
+  months again with the plan that they first had, and change nothing else, the game is just as it
+  was. A year that has ended never changes, and nothing is taken back in January or once the valley
+  is over. That the right copy is kept for each month, and none after a restart, is only tested.
+- **Saves.** Play never leads to a game that would be refused as breaking the rules. Nothing is saved
+  until a folder has been locked, and its save has been read or found missing. That it's the same
+  folder, that it stays locked, and writing and reading the file, are only tested.
 
 ## What's checked as it runs
 A save is refused when it's read if it breaks the rules of copying, persuasion or harvests above, or
