@@ -1,5 +1,48 @@
 # Reviews
 
+## 2027-01-07, at b92dad3
+This second review looked where the one below didn't. I found one bug, in the map's colors, and no
+wrong number on any screen. The code hasn't changed since that review, so its bug is still open.
+
+### Bug: on a 16-color terminal, terraces of green rice vanish from the map
+1. Start a new campaign on 80 by 24, with `env -u COLORTERM -u TMUX TERM=xterm tmp/main --saves DIR`.
+   `TERM=linux` and `TERM=screen` do the same.
+2. Press Enter and Space. It's February, and Sebatu, Pejeng, Mas and Bedulu have green rice.
+
+**The right answer:** their terraces can be seen, as `,,,` like the legend's. SPEC.md has terraces
+"changing color as they flood, ripen and lie fallow", and README.md asks only for a UTF-8 terminal of
+80 by 24. They can be seen with 256 colors, and even with `NO_COLOR=1`.
+
+**What it did:** all four villages' terraces are blank hillside. The commas, the fields behind them
+and the mountain are the very same green (ANSI 32 on 42), so only the names, the river and any "dry"
+are left. The marks for heading and fallow are also drawn in their own background's color, in the
+legend too, and fallow fields are the same solid red as the warnings "dry" and `**`.
+
+The marks are still in the screen's text, so look at the colors, as with `tmux capture-pane -e`. No
+data is lost, and the panel still gives each village's stage.
+
+### For the owner to decide
+- **The advice for freeing a persuasion fails on the Calendars map.** Persuade Sebatu in January, play
+  the month, persuade three others, and show that map. A fourth refuses with "To free one marked ★,
+  press p and 0 there". Sebatu is marked ★ there, for this year. But `p` and `0` on it frees nothing,
+  though the game says "Sebatu is left to itself." Only the three with a letter after their star can
+  be freed. Should the two stars differ more, or the notice say that there was nothing to withdraw?
+
+### What I tried
+All of it was on the built program, on a pseudo-terminal or in tmux.
+- 600 games from a separate model, in every year of all three valleys, on terminals from 80 by 24 to
+  240 by 70. I read about 11,000 maps (every kind, current and past), 2,200 pages of history, 3,100 of
+  the plan and 1,400 weirs' panels. Their names, notes, pledges, footpaths and numbers all agreed with
+  the model, nothing was cut short, and looking changed no save.
+- 272 sittings of random keys without `u`, beside the build from before that key (9b9fd7e). The saves
+  were the same to the byte. Forty saves written by the first release (aa07a65) all opened.
+- Terminals with true color, 256 colors, 16 and none.
+- Ctrl-Z while the months run, a second copy and a resize while suspended, and then `fg` and `u`.
+  Closing the terminal while the months run. Other pages' keys in both dialogs, and a held `p`.
+- A limit on file size that's reached at New Year. It said "Not saved", kept December's save whole,
+  and exited with 1. A folder named campaign.json is refused. A named pipe there makes the start wait
+  with no message, which I don't count, since no player would have one.
+
 ## 2027-01-07, at 19c6a75
 I found one bug, in saving. I found none in the rules of play or in taking back a month.
 
