@@ -231,6 +231,59 @@ test "a campaign that's put in the folder during play isn't overwritten" with sc
   })
 }
 
+fn copy_of_save() -> Text { read_file(save_file) else panic("nothing has been saved") }
+
+test "a backup that's restored just after starting the valley again is left alone" with scenarios {
+  scenarios.run(main, autostart: false, () => {
+    game = start()
+    press(game, "\r            \r   ", "April, year 2")
+    backup = copy_of_save()
+    press(game, "n\r\r", "January, year 1")
+    write_file(save_file, backup)
+    press(game, " ", "February")
+    expect screen(game).contains("Not saved")
+
+    game.type_text("q")
+    expect game.wait_for_exit(1s) == 1 and read_file(save_file) == backup
+    press(start(), "", "April, year 2")
+  })
+}
+
+test "a backup that's restored one move later is left alone, until it's deleted" with scenarios {
+  scenarios.run(main, autostart: false, () => {
+    (key, shown, next, last) = each((" ", "March", "April", "May"), ("<", "8▲2", "March", "April"))
+    game = start()
+    press(game, "\r ", "February")
+    backup = copy_of_save()
+    press(game, key, shown)
+    write_file(save_file, backup)
+    press(game, " ", "{next}, year 1")
+    expect screen(game).contains("Not saved") and read_file(save_file) == backup
+
+    remove_file(save_file)
+    press(game, " ", "{last}, year 1")
+    expect month_names[json.decode_saved<Game>(copy_of_save()).month] == last
+    expect not screen(game).contains("Not saved")
+    game.type_text("q")
+    expect game.wait_for_exit(1s) == 0
+  })
+}
+
+test "a copy of just what the game last saved doesn't count as a replacement" with scenarios {
+  scenarios.run(main, autostart: false, () => {
+    game = start()
+    press(game, "\r ", "February")
+    backup = copy_of_save()
+    press(game, " u", "February was taken back")
+    write_file(save_file, backup)
+    press(game, " ", "March")
+    expect json.decode_saved<Game>(copy_of_save()).month == 2
+    expect not screen(game).contains("Not saved")
+    game.type_text("q")
+    expect game.wait_for_exit(1s) == 0
+  })
+}
+
 // Types the keys on a terminal of 60 by 18, and waits for it to show the text and the warning.
 fn press_small(game: HostProcess, keys: Str, expected: Str) {
   game.type_text(keys)
