@@ -328,19 +328,32 @@ test "a small terminal saves its moves, and says so if it can't" with scenarios 
 }
 
 // Something that happens while a game is open. All but a move are done by someone else.
-type Happening = move | other_campaign | other_file(Text) | removal | disk_full(Bool)
+type Happening =
+  | move
+  | other_campaign
+  | other_file(Text)
+  | backup(saves_ago: u8)
+  | removal
+  | disk_full(Bool)
 
 test "a move is saved just when there's room and that erases nothing of anyone else's" (
   happenings: [Happening; 8],
 ) with scenarios {
   scenarios.run(main, autostart: false, () => {
-    var played = Game.new(:petanu), theirs: Text? = none, is_full = false
+    var played = Game.new(:petanu), theirs: Text? = none, is_full = false, is_saved = true
+    var saves = List<Text>()  // The latest is first.
     game = start()
     press(game, "\r", "January")
     for happening in happenings {
       match happening {
         :other_campaign => theirs = json.encode(Game.new(:oos))
         :other_file(contents) => theirs = contents
+        :backup(saves_ago) => {
+          if saves.is_empty() { continue }
+          backup = saves[saves_ago % saves.size]
+          write_file(save_file, backup)
+          theirs = if backup == saves[0] { none } else { backup }
+        }
         :removal => {
           remove_file(save_file)
           theirs = none
@@ -353,9 +366,10 @@ test "a move is saved just when there's room and that erases nothing of anyone e
           before = read_file(save_file)
           played.play_month()
           press(game, " ", "{month_names[played.month]}, year 1")
-          can_save = theirs is none and not is_full
-          expect screen(game).contains("Not saved") == not can_save
-          expect read_file(save_file) == if can_save { json.encode(played) } else { before }
+          is_saved = theirs is none and not is_full
+          expect screen(game).contains("Not saved") == not is_saved
+          expect read_file(save_file) == if is_saved { json.encode(played) } else { before }
+          if is_saved { saves.insert(0, json.encode(played)) }
         }
       }
 
@@ -365,7 +379,8 @@ test "a move is saved just when there's room and that erases nothing of anyone e
     }
 
     game.type_text("q")
-    expect game.wait_for_exit(1s) is not none
+    expect game.wait_for_exit(1s)
+      == if is_saved or (theirs is none and not is_full) { 0 } else { 1 }
     expect theirs is none or read_file(save_file) == theirs
   })
 }
