@@ -21,6 +21,7 @@ None.
 12. If I take back months and play them again, changing nothing, with the plan that they were first
     played with, my campaign is just as it was.
 13. A year that has ended never changes.
+14. The game never writes over a save that something else has put there during play.
 
 ## Other rules
 - A pledge made before January is played counts for that year, and any later one for the next. It
@@ -69,5 +70,8 @@ None.
   move and on quitting, and the exit code is 1 if it still fails.
 - While the terminal has under 80 columns or under 24 rows, every page and dialog says "Needs 80 by
   24", as far as there's room. From 40 by 12 up, "Not saved" can be seen along with it.
-- If something else replaces the save during play, it's left alone, and moves count as not saved
-  until it's removed or put back. The next start carries on from whatever is there.
+- The save counts as replaced unless it's, to the byte, what the game last loaded or put there, even
+  by a save that reported a failure. So an older copy of the same campaign counts as replaced. Moves
+  then count as not saved until it's removed or the game's own save is put back. The next start
+  carries on from whatever is there.
+- `q` doesn't ask first, or keep a second copy of moves that weren't saved.

@@ -103,4 +103,5 @@ those rules, such as to a village's pests, is accepted.
 - Each valley can be won, and none by doing nothing or by only sharing its water by fields.
 - Every kind of move is saved, and a campaign comes back after a quit, a kill or a failing disk. A
   save from the first release is still read, a damaged one is left alone, and so is one that's
-  replaced during play. A second copy of the game can't play in the same folder.
+  replaced during play, even by a backup from one move before. A second copy of the game can't play
+  in the same folder.

@@ -112,3 +112,15 @@ test "wherever a save fails, the game knows afterward which file is its own" {
     :save(2),
   ])
 }
+
+test "saving goes on after a failure, even if the file couldn't be read just then" {
+  Fs.files[save_path] = contents_of(0)
+  var file = SaveFile.new("saves")
+  expect file.load() == version(0)
+  Fs.failing_calls = [each(0..=most_calls)] + List.filled(most_calls, 0)
+  file.save(version(1)) catch _ {}
+  Fs.failing_calls = []
+
+  file.save(version(2))
+  expect Fs.files[save_path] == contents_of(2)
+}
