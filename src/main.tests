@@ -6,14 +6,18 @@ import server/scenarios {
   set_disk_fault, start_command, write_file,
 }
 import ./calendar { month_names }
-import ./screens { expect_outcome, row_of }
+import ./screens { Cell, cells, expect_outcome, hue, row_of, shows, terrace_cells }
 
 const save_file = "saves/campaign.json"
 
-fn screen(game: HostProcess, columns: tui.Dimension = 80, rows: tui.Dimension = 24) -> Text {
+fn frame(game: HostProcess, columns: tui.Dimension = 80, rows: tui.Dimension = 24) -> tui.Frame {
   var pane = tui.Pane.new(columns, rows, 0)
   _ = pane.push(game.terminal_output().bytes)
-  pane.frame(0).text()
+  pane.frame(0)
+}
+
+fn screen(game: HostProcess, columns: tui.Dimension = 80, rows: tui.Dimension = 24) -> Text {
+  frame(game, columns, rows).text()
 }
 
 // Types the keys, and waits for the screen to show the text.
@@ -453,5 +457,47 @@ test "it says so if there's no terminal" with scenarios {
   scenarios.run(main, autostart: false, () => {
     outcome = run_command("--saves saves")
     expect outcome.exit_code == 1 and outcome.stderr.contains("can't use the terminal")
+  })
+}
+
+const stage_marks: [Char; 5] = ['≈', ',', '"', '¥', '.']
+
+// Returns a terrace in the Petanu, in the colors that the terminal was sent.
+fn terrace_of(game: HostProcess, name: Str) -> List<Cell> {
+  petanu = Game.new(:petanu)
+  terrace_cells(cells(frame(game)), petanu, petanu.valley().village_named(name))
+}
+
+test "with 16 colors, the marks can be seen in the picture, on the map and in the legend"
+    with scenarios {
+  scenarios.run(main, autostart: false, settings: [each("TERM=xterm", "TERM=linux")], () => {
+    game = start()
+    press(game, "", "Valley 1 of 3")
+    picture = cells(frame(game))[13..].join([])
+    expect stage_marks.all(mark => shows(picture, mark))
+
+    press(game, "\r ", "February")
+    for name in ["Sebatu", "Pejeng", "Mas", "Bedulu"] { expect shows(terrace_of(game, name), ',') }
+    for name in ["Kedisan", "Pujung"] { expect shows(terrace_of(game, name), '.') }
+    legend = cells(frame(game))[22]
+    expect stage_marks.all(mark => shows(legend, mark))
+  })
+}
+
+test "with 16 colors, a warning stands out from fallow fields, and pests can be seen"
+    with scenarios {
+  scenarios.run(main, autostart: false, settings: [each("TERM=xterm", "TERM=linux")], () => {
+    game = start()
+    press(game, "\r    ", "May, year 1")
+    for name in ["Sebatu", "Bedulu"] {
+      terrace = terrace_of(game, name)
+      (field, warning) = (terrace[0], terrace[4])
+      expect (field.mark, warning.mark) == ('.', '*')
+      expect hue(field.style.background) != hue(warning.style.background)
+    }
+
+    press(game, "mm", "100% is a plague")
+    expect "*24%".char_list().all(mark => shows(terrace_of(game, "Sebatu"), mark))
+    expect "_10%".char_list().all(mark => shows(terrace_of(game, "Petulu"), mark))
   })
 }

@@ -1,6 +1,6 @@
 // Helpers for tests that type keys and read the screen. A Session runs the view with no terminal.
 import extra/term_ui as ui
-import extra/tui { Frame }
+import extra/tui { Color, Frame, Style }
 import ./app { App }
 import ./game { Game }
 import ./layout { Layout }
@@ -43,13 +43,18 @@ pub fn row_of(screen: Str, word: Str) -> Text {
   squeezed(row)
 }
 
-// Returns the middle of a village's lowest terrace, on a map of 80 by 24.
-pub fn terrace(screen: Str, game: Game, village: Size) -> Text {
+// Returns the column and row at the center of a village's lowest terrace, on a screen of 80 by 24.
+fn terrace_center(game: Game, village: Size) -> (Int, Int) {
   valley = game.valley()
   spot = valley.sites[valley.villages[village].site].spot
   layout = Layout.new(valley, 50, 20)
-  row = screen.lines()[2 + layout.top(spot) + layout.village_rows - 1].pad_end(80).char_list()
-  row[layout.column(spot) - 4..layout.column(spot) + 5].map(c => "{c}").join("")
+  (layout.column(spot), 2 + layout.top(spot) + layout.village_rows - 1)
+}
+
+// Returns the middle of that terrace.
+pub fn terrace(screen: Str, game: Game, village: Size) -> Text {
+  (column, row) = terrace_center(game, village)
+  screen.lines()[row].pad_end(80).char_list()[column - 4..column + 5].map(c => "{c}").join("")
 }
 
 // Returns the figures or the name that are written on that terrace.
@@ -62,4 +67,37 @@ pub fn note(screen: Str, game: Game, village: Size) -> Text {
 pub fn expect_outcome(screen: Str, average: Int, poorest: Str, harvest: Int) {
   expect screen.contains("The valley has {average} baskets a field")
   expect screen.contains("The poorest village, {poorest}, has {harvest}.")
+}
+
+pub data Cell { mark: Char, style: Style }
+
+pub fn cells(frame: Frame) -> List<List<Cell>> {
+  frame.runs().map(
+    row => row.flat_map(part => part.text.char_list().map(mark => Cell { mark, style: part.style }))
+  )
+}
+
+// Returns the cells of the middle of a village's lowest terrace.
+pub fn terrace_cells(screen: [List<Cell>], game: Game, village: Size) -> List<Cell> {
+  (column, row) = terrace_center(game, village)
+  copy screen[row][column - 4..column + 5]
+}
+
+const basic_colors: [Color; 8] = [:black, :red, :green, :yellow, :blue, :magenta, :cyan, :white]
+
+// Some terminals of 16 colors, such as Linux's console, have no bright backgrounds. So a bright
+// color doesn't count as different from its plain one.
+pub fn hue(color: Color) -> Color {
+  if color is :numbered(number) and number < 16 { basic_colors[number % 8] } else { color }
+}
+
+// Whether the mark stands out from its background. It does in the terminal's own colors.
+pub fn Cell.is_visible(self) -> Bool {
+  @style.background is :usual or hue(@style.color) != hue(@style.background)
+}
+
+// Whether there's such a mark among the cells, and every one of them can be seen.
+pub fn shows(area: [Cell], mark: Char) -> Bool {
+  marked = area.filter(cell => cell.mark == mark)
+  not marked.is_empty() and marked.all(cell => cell.is_visible())
 }
