@@ -1,0 +1,85 @@
+// What can be seen once a terminal has rounded each color to one that it has.
+import colors { ColorSupport }
+import extra/tui
+import ./app { App }
+import ./calendar { Stage }
+import ./chapter { Chapter }
+import ./game { Game }
+import ./layers { Layer, Lens }
+import ./priest { finished, some_months }
+import ./screens { Cell, cells, frame_after, hue, panel_column, terrace_cells }
+
+// Returns the screen as a terminal with these colors would show it.
+fn seen(take app: App, support: ColorSupport, size: (Int, Int) = (80, 24)) -> List<List<Cell>> {
+  var display = tui.Display.new(tui.Modes { palette: support })
+  var pane = tui.Pane.new(size.0, size.1, 0)
+  _ = pane.push(display.draw(frame_after(edit app, "", size)).bytes)
+  cells(pane.frame(0))
+}
+
+// Trees, rain, the sun and the mountain's edge needn't show.
+fn hidden_marks(screen: [List<Cell>]) -> List<Cell> {
+  screen.flat_map(
+    row => row.filter(cell => not cell.is_visible() and not " ♣'☼▄".contains("{cell.mark}"))
+  )
+}
+
+// Returns each map of a valley, in all of its months and years, and looking back at each year.
+fn every_map(chapter: Chapter) -> List<App> {
+  ended = finished(chapter)
+  var apps = List<App>()
+  for layer in Layer.all {
+    for turn, game in some_months(chapter) {
+      apps.push(App { game, selected: turn % game.valley().sites.size, lens: Lens { layer } })
+    }
+
+    if layer is :fields { continue }
+    for past_year in 0..ended.past.size {
+      apps.push(App { game: ended, selected: 1, lens: Lens { layer, past_year } })
+    }
+  }
+
+  apps
+}
+
+test "every terrace, name, letter, note and stream can be seen on every map, in any colors" {
+  support = each(ColorSupport.ansi16, ColorSupport.ansi256, ColorSupport.true_color)
+  for app in every_map(each(Chapter.all)) {
+    screen = seen(app, support)
+    expect hidden_marks(screen) == []
+
+    // A terrace with no mark has only its ground to show it against the hillside.
+    for village in 0..app.game.pledges.size {
+      edge = terrace_cells(screen, app.game, village)[0]
+      hillside = screen.filter_map(row => row.get(panel_column - 2))
+      expect edge.mark != ' '
+        or hillside.all(cell => hue(cell.style.background) != hue(edge.style.background))
+    }
+  }
+}
+
+test "every mark can be seen on the other pages, and on a large screen, in any colors" {
+  support = each(ColorSupport.ansi16, ColorSupport.ansi256, ColorSupport.true_color)
+  size = each((80, 24), (200, 60))
+  var app = App { game: Game.new(each(Chapter.all)) }
+  for keys in ["g", "\r\tp", "3", "w", "f", "\r            ", "h", "\r   "] {
+    _ = frame_after(edit app, keys)
+    expect hidden_marks(seen(app, support, size)) == []
+  }
+}
+
+test "with 16 colors, no two stages share their colors, and none has the warnings' background" {
+  var stages = Map<(tui.Color, tui.Color), Stage>()
+  for game in some_months(each(Chapter.all)) {
+    screen = seen(App { game, selected: 1 }, :ansi16)
+    warning = screen[22].first_where(cell => cell.mark == '*') else panic("there's no legend")
+    for cell in screen.join([]).filter(cell => cell.style.background is not :usual) {
+      stage = Stage.all.first_where(stage => stage_paint(stage).mark == "{cell.mark}") else continue
+      (color, background) = (hue(cell.style.color), hue(cell.style.background))
+      expect background != hue(warning.style.background)
+      expect stages.get_or_insert((color, background), stage) == stage
+    }
+  }
+
+  expect Stage.all.all(stage => stages.values().has(stage))
+}
