@@ -1,7 +1,9 @@
 # Notes
 
 ## Open questions about the spec
-None.
+- Should a village that's short of water have a mark on the Water map? Its terraces are blank there,
+  so with no colors only its name and its figures show, which falls short of rule 15. It's left so
+  because the owner asked that the game look the same as before with no colors.
 
 ## Rules that must always hold
 1. Water taken upstream is missing downstream, and none appears from nowhere.
@@ -22,6 +24,7 @@ None.
     played with, my campaign is just as it was.
 13. A year that has ended never changes.
 14. The game never writes over a save that something else has put there during play.
+15. I can see every village's terraces, however many colors my terminal has.
 
 ## Other rules
 - A pledge made before January is played counts for that year, and any later one for the next. It
@@ -59,6 +62,9 @@ None.
   pledges kept. There are none if the valley would end first, though the pledge is still taken.
 - If three others have pledged, a village's five calendars say "would refuse" and have no numbers,
   since it wouldn't plant them (rules 8 and 10). Leaving it alone still has its numbers.
+- With 16 colors, each stage has one pair of colors of its own, on the map, in the legend and in the
+  calendars' months, and none has the warnings' red behind it. Terraces have no shadows there, and
+  dry fields aren't tinted. The other maps have black marks. Scenery needn't show.
 - The map's key line has shorter words where the terminal is too narrow for all of them.
 - Nothing is random. A valley brings the same troubles each time, and announces them a year ahead.
 - A valley ends as soon as it's won, or too few years are left to win it. A lost one can be retried.

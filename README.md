@@ -97,6 +97,8 @@ those rules, such as to a village's pests, is accepted.
   the maps, panels, reports, history, plan, forecast and pledge's dialog are the real ones, and they
   fit on 80 by 24. In the panels, reports and history, a harvest follows the letter of the calendar
   that earned it.
+- With 16 colors, 256 or more, every mark of a terrace, name, letter, note and stream differs in
+  color from its background. With 16, the five stages differ from each other and from the warnings.
 - A smaller terminal gets a warning on every page, which never hides a failed save at 40 by 12 or
   more.
 - The keys.

@@ -49,7 +49,8 @@ pub fn tile(game: Game, lens: Lens, village: Size, gauge: Gauge) -> Tile {
 }
 
 fn noted(mark: Str, ground: Rgb, note: Str) -> Tile {
-  Tile { paint: Paint { mark, ground }, note: run(note, black.on(ground)) }
+  style = black.on(ground)
+  Tile { paint: Paint { mark, ground, basic: style }, note: run(note, style) }
 }
 
 fn percent_missing(gauge: Gauge) -> Int {

@@ -1,9 +1,11 @@
 // What each map writes on each village, against the game's records and the model's water.
+import extra/tui
 import ./app { App }
 import ./chapter { Chapter }
 import ./model { water_needed, water_taken }
+import ./palette { Colors, TerminalColors }
 import ./priest { finished, some_months }
-import ./screens { note, press, terrace }
+import ./screens { as_shown, note, press, terrace }
 
 fn map_of(game: Game, layer: Layer, past_year: Size? = none) -> Text {
   var app = App { game, lens: Lens { layer, past_year } }
@@ -39,6 +41,22 @@ test "a past year's maps have that year's calendars, losses and harvests" {
       expect note(water, game, at) == "{-Int(farm.crop.lost_to_thirst)}"
       expect note(infested, game, at) == "{-Int(farm.crop.lost_to_pests)}"
       expect note(harvest, game, at) == "{farm.crop.harvested}"
+    }
+  }
+}
+
+test "with 16 colors, a terrace and its note can be seen at every shade of the maps' scales" {
+  for step in 0..=100 {
+    for shaded in [
+      noted(bare, healthy.toward(alarm, step), "1"),
+      noted(bare, palette.gold.toward(alarm, step), "1"),
+      noted(bare, palette.harvest_color(50 + step), "1"),
+      noted(bare, palette.harvest_color(150 + step), "1"),
+    ] {
+      var frame = tui.Frame.new((2, 1))
+      style = with Colors = TerminalColors { reported: :ansi16 } { shaded.paint.style() }
+      frame.put_row(0, 0, [run(shaded.paint.mark, style), shaded.note])
+      expect as_shown(frame, :ansi16)[0].count(cell => cell.is_visible()) == 2
     }
   }
 }

@@ -10,6 +10,7 @@ import terminal
 import extra/term_ui as ui
 import ./app { App }
 import ./game { Game }
+import ./palette { Colors, TerminalColors }
 import ./storage { SaveFile }
 import ./view
 
@@ -77,8 +78,9 @@ fn play(folder: Path) -> ui.Ending {
   var state = State { app: App.new(game), file, last_tried: game }
   (ending, received) = terminal.full_screen(time_to_stop, screen => with ScreenIo = screen.io() {
     options = ui.Options { uses_mouse: false, uses_alt: false }
+    colors = TerminalColors { reported: ScreenIo.palette() }
     ui.run(edit state, options, (edit draft, edit provider) => with ui.View = edit provider {
-      view.show(edit draft.app)
+      with Colors = colors { view.show(edit draft.app) }
       autosave(edit draft)
     })
   }) catch e {

@@ -1,6 +1,20 @@
 // The game's colors and marks. Everything that has a color has a mark too, for plain terminals.
+import colors { ColorSupport }
 import extra/tui { Color, Run, Style }
 import ./calendar { Calendar, Stage }
+
+// Says which colors the terminal has. It's sent the nearest of those to each that's drawn.
+pub port Colors {
+  support() readonly -> ColorSupport
+}
+
+pub data TerminalColors { reported: ColorSupport }
+
+pub TerminalColors is Colors {
+  fn support(self) -> ColorSupport { @reported }
+}
+
+default Colors = TerminalColors { reported: :true_color }
 
 pub data Rgb { red: Int, green: Int, blue: Int }
 
@@ -40,18 +54,28 @@ pub fn run(text: Str, style: Style = plain) -> Run { Run { text, style } }
 
 pub fn width(runs: [Run]) -> Int { runs.sum(part => part.text.char_count()) }
 
-// How a patch of terraces is painted.
-pub data Paint { mark: Text, ground: Rgb }
+// How a patch of terraces is painted. Its mark is a darker shade of its ground, but 16 colors have
+// no such shades, so with those it's painted in `basic` instead.
+pub data Paint { mark: Text, ground: Rgb, basic: Style }
 
-pub fn Paint.style(self) -> Style { @ground.toward(black, 45).on(@ground) }
-
-pub table stage_paint(stage: Stage) -> Paint {
-  :flooded => Paint { mark: "≈", ground: rgb(105, 175, 220) }
-  :green   => Paint { mark: ",", ground: rgb(125, 205, 95) }
-  :heading => Paint { mark: "\"", ground: rgb(170, 195, 60) }
-  :ripe    => Paint { mark: "¥", ground: rgb(240, 195, 65) }
-  :fallow  => Paint { mark: ".", ground: rgb(140, 105, 72) }
+pub fn Paint.style(self) -> Style {
+  if Colors.support() is :ansi16 { @basic } else { @ground.toward(black, 45).on(@ground) }
 }
+
+const bright_green = Color.numbered(10)
+const bright_yellow = Color.numbered(11)
+
+// Some terminals show a bright background as a plain one, so no two stages differ just by that.
+// Red is the warnings' background.
+pub table stage_paint(stage: Stage) -> Paint {
+  :flooded => Paint { mark: "≈", ground: rgb(105, 175, 220), basic: pair(:blue, :cyan) }
+  :green   => Paint { mark: ",", ground: rgb(125, 205, 95), basic: pair(:black, bright_green) }
+  :heading => Paint { mark: "\"", ground: rgb(170, 195, 60), basic: pair(:blue, :yellow) }
+  :ripe    => Paint { mark: "¥", ground: rgb(240, 195, 65), basic: pair(:black, bright_yellow) }
+  :fallow  => Paint { mark: ".", ground: rgb(140, 105, 72), basic: pair(:yellow, :black) }
+}
+
+fn pair(color: Color, background: Color) -> Style { Style { color, background } }
 
 pub table calendar_color(calendar: Calendar) -> Rgb {
   :early   => rgb(130, 215, 150)

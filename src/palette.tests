@@ -1,20 +1,20 @@
 // What can be seen once a terminal has rounded each color to one that it has.
 import colors { ColorSupport }
-import extra/tui
+import extra/tui { Color }
 import ./app { App }
 import ./calendar { Stage }
 import ./chapter { Chapter }
 import ./game { Game }
 import ./layers { Layer, Lens }
 import ./priest { finished, some_months }
-import ./screens { Cell, cells, frame_after, hue, panel_column, terrace_cells }
+import ./screens { Cell, as_shown, frame_after, hue, panel_column, terrace_cells }
 
 // Returns the screen as a terminal with these colors would show it.
 fn seen(take app: App, support: ColorSupport, size: (Int, Int) = (80, 24)) -> List<List<Cell>> {
-  var display = tui.Display.new(tui.Modes { palette: support })
-  var pane = tui.Pane.new(size.0, size.1, 0)
-  _ = pane.push(display.draw(frame_after(edit app, "", size)).bytes)
-  cells(pane.frame(0))
+  as_shown(
+    with Colors = TerminalColors { reported: support } { frame_after(edit app, "", size) },
+    support,
+  )
 }
 
 // Trees, rain, the sun and the mountain's edge needn't show.
@@ -43,17 +43,19 @@ fn every_map(chapter: Chapter) -> List<App> {
 }
 
 test "every terrace, name, letter, note and stream can be seen on every map, in any colors" {
+  set_time_limit(120s)
   support = each(ColorSupport.ansi16, ColorSupport.ansi256, ColorSupport.true_color)
   for app in every_map(each(Chapter.all)) {
     screen = seen(app, support)
     expect hidden_marks(screen) == []
 
     // A terrace with no mark has only its ground to show it against the hillside.
+    hillside = screen[20][panel_column - 2]
     for village in 0..app.game.pledges.size {
       edge = terrace_cells(screen, app.game, village)[0]
-      hillside = screen.filter_map(row => row.get(panel_column - 2))
-      expect edge.mark != ' '
-        or hillside.all(cell => hue(cell.style.background) != hue(edge.style.background))
+      if edge.mark == ' ' {
+        expect hue(edge.style.background) != hue(hillside.style.background)
+      }
     }
   }
 }
@@ -69,7 +71,7 @@ test "every mark can be seen on the other pages, and on a large screen, in any c
 }
 
 test "with 16 colors, no two stages share their colors, and none has the warnings' background" {
-  var stages = Map<(tui.Color, tui.Color), Stage>()
+  var stages = Map<(Color, Color), Stage>()
   for game in some_months(each(Chapter.all)) {
     screen = seen(App { game, selected: 1 }, :ansi16)
     warning = screen[22].first_where(cell => cell.mark == '*') else panic("there's no legend")

@@ -1,4 +1,5 @@
 // Helpers for tests that type keys and read the screen. A Session runs the view with no terminal.
+import colors { ColorSupport }
 import extra/term_ui as ui
 import extra/tui { Color, Frame, Style }
 import ./app { App }
@@ -72,9 +73,16 @@ pub fn expect_outcome(screen: Str, average: Int, poorest: Str, harvest: Int) {
 pub data Cell { mark: Char, style: Style }
 
 pub fn cells(frame: Frame) -> List<List<Cell>> {
-  frame.runs().map(
-    row => row.flat_map(part => part.text.char_list().map(mark => Cell { mark, style: part.style }))
-  )
+  frame.runs().map(row => row.flat_map(part => part.text.char_list()
+    .map(mark => Cell { mark, style: part.style })))
+}
+
+// Returns a frame's cells as a terminal with these colors would show them.
+pub fn as_shown(frame: Frame, support: ColorSupport) -> List<List<Cell>> {
+  var display = tui.Display.new(tui.Modes { palette: support })
+  var pane = tui.Pane.new(frame.columns, frame.rows, 0)
+  _ = pane.push(display.draw(frame).bytes)
+  cells(pane.frame(0))
 }
 
 // Returns the cells of the middle of a village's lowest terrace.
