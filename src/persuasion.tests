@@ -157,3 +157,45 @@ test "nothing of the panel shows beside the dialog's choices, at any width" {
   choices = screen.lines().filter(row => row.contains(" rest") or row.contains("Leave it"))
   expect choices.size == 6 and choices.all(row => row.ends_with("│"))
 }
+
+// Picks a village, makes a choice in its dialog, and returns the notice as 80 columns show it.
+fn ask(edit app: App, name: Str, key: Str) -> Text {
+  app.selected = app.game.valley().villages[app.game.valley().village_named(name)].site
+  press(edit app, "p{key}").lines()[22]
+}
+
+test "a refusal names the villages that can be freed, and not one that was persuaded for this year" {
+  var app = App { game: Game.new(:petanu) }
+  _ = ask(edit app, "Sebatu", "2 ")
+  for name in ["Manuaba", "Kedisan", "Pujung"] { _ = ask(edit app, name, "2") }
+  expect press(edit app, "mmm").contains("★ persuaded")
+  expect ask(edit app, "Pejeng", "2")
+    == "Only 3 villages a year. Press p and 0 on Kedisan, Pujung or Manuaba to free it."
+
+  before = copy app.game
+  expect ask(edit app, "Sebatu", "0") == "Sebatu had no pledge for year 2." and app.game == before
+  expect ask(edit app, "Kedisan", "0") == "Kedisan's pledge for year 2 is withdrawn."
+  expect ask(edit app, "Pejeng", "2") == "Pejeng will plant Middle in year 2."
+}
+
+test "once January is taken back, 0 says that a pledge for next year stands" {
+  var app = App { game: Game.new(:petanu) }
+  _ = press(edit app, " ")
+  _ = ask(edit app, "Pujung", "1u")
+  expect ask(edit app, "Pujung", "0")
+    == "Pujung had no pledge for year 1. Its Early pledge for year 2 stands."
+  _ = ask(edit app, "Pujung", "2")
+  expect ask(edit app, "Pujung", "0")
+    == "Pujung's pledge for year 1 is withdrawn. Its Early pledge for year 2 stands."
+  _ = press(edit app, " ")
+  expect ask(edit app, "Pujung", "0") == "Pujung's pledge for year 2 is withdrawn."
+}
+
+test "once January is taken back, a refusal names this year's pledges, and not next year's" {
+  var app = App { game: Game.new(:petanu) }
+  for name in ["Sebatu", "Kedisan", "Pujung"] { _ = ask(edit app, name, "2") }
+  _ = press(edit app, " ")
+  _ = ask(edit app, "Mas", "1u")
+  expect ask(edit app, "Pejeng", "2")
+    == "Only 3 villages a year. Press p and 0 on Sebatu, Kedisan or Pujung to free it."
+}
