@@ -199,3 +199,92 @@ test "once January is taken back, a refusal names this year's pledges, and not n
   expect ask(edit app, "Pejeng", "2")
     == "Only 3 villages a year. Press p and 0 on Sebatu, Kedisan or Pujung to free it."
 }
+
+// There are just five villages to ask, so that one is often asked twice.
+type Asked = Int where 0 <= it < 5
+
+type Move = play_month | take_back | pledge(Asked, Calendar) | pledge_all | withdraw(Asked)
+
+// The player's own record of what each village has pledged, by year and village.
+type Ledger = Map<(Int, Size), Calendar>
+
+// Makes a choice in a village's dialog, and expects the notice to agree with the ledger.
+fn expect_true_notice(edit app: App, edit ledger: Ledger, village: Size, choice: Calendar?) {
+  names = app.game.valley().villages.map(each_one => each_one.name)
+  year = app.game.past.size + if app.game.month == 0 { 1 } else { 2 }
+  notice = ask(edit app, names[village], "{choice.map(calendar => Int(calendar) + 1) else 0}")
+
+  calendar = choice else {
+    had_pledge = ledger.swap_remove((year, village)) is not none
+    expect notice.starts_with(names[village])
+    expect notice.contains("pledge for year {year} is withdrawn.") == had_pledge
+    expect notice.contains("had no pledge for year {year}.") == not had_pledge
+    if ledger.get((year + 1, village)) is some(waiting) {
+      expect notice.ends_with("Its {waiting.title} pledge for year {year + 1} stands.")
+    } else {
+      expect not notice.contains("stands")
+    }
+
+    return
+  }
+
+  others =
+    List.filled_by(names.size, at => at).filter(at => at != village and ledger.has((year, at)))
+  if others.size < 3 {
+    ledger[(year, village)] = calendar
+    expect notice == "{names[village]} will plant {calendar.title} in year {year}."
+    return
+  }
+
+  named = notice.words().map(word => word.trim_chars(",")).filter(word => names.has(word))
+  expect named == others.map(at => names[at][..])
+  expect notice.contains("Press p and 0") and notice.ends_with("to free it.")
+
+  // The advice works, for each village that it names.
+  for name in named {
+    var freed = copy app
+    _ = ask(edit freed, name, "0")
+    expect ask(edit freed, names[village], "1").contains("will plant")
+  }
+}
+
+test "every notice about a pledge is true, and its advice works" (
+  chapter: Chapter,
+  starts_in_december: Bool,
+  moves: [Move; 16],
+) {
+  var app = App { game: Game.new(chapter) }, ledger = Ledger()
+  if starts_in_december { _ = press(edit app, " ".repeat(11)) }
+  for move in moves {
+    match move {
+      :play_month => _ = press(edit app, " \r")
+      :take_back => _ = press(edit app, "u")
+      :pledge(village, calendar) => expect_true_notice(edit app, edit ledger, village, calendar)
+      :pledge_all => for village in reverse 0..5 {
+        expect_true_notice(edit app, edit ledger, village, :late)
+      }
+      :withdraw(village) => expect_true_notice(edit app, edit ledger, village, none)
+    }
+  }
+}
+
+test "the notices are whole on 80 columns, with any names and in the valley's last years" {
+  chapter = each(Chapter.all)
+  var january = every_month(chapter)[12 * (chapter.years - 2)]
+  for village in 0..january.pledges.size { _ = january.persuade(village, none) }
+
+  for village in 0..january.pledges.size {
+    var app = App { game: january }, ledger = Ledger()
+    expect_true_notice(edit app, edit ledger, village, :nonstop)
+    _ = press(edit app, " ")
+    expect_true_notice(edit app, edit ledger, village, :nonstop)
+    _ = press(edit app, "u")
+    for _ in 0..2 { expect_true_notice(edit app, edit ledger, village, none) }
+  }
+
+  villages = chapter.valley().villages
+  longest_first =
+    List.filled_by(villages.size, at => at).sorted_by(at => -Int(villages[at].name.size))
+  var app = App { game: january }, ledger = Ledger()
+  for village in longest_first { expect_true_notice(edit app, edit ledger, village, :nonstop) }
+}
