@@ -25,6 +25,7 @@
 13. A year that has ended never changes.
 14. The game never writes over a save that something else has put there during play.
 15. I can see every village's terraces, however many colors my terminal has.
+16. What a notice tells me about my pledges is true, and its advice works.
 
 ## Other rules
 - A pledge made before January is played counts for that year, and any later one for the next. It
@@ -34,6 +35,10 @@
   pledges can be changed again, and the dialog, the map's stars and the persuasions left are this
   year's. Any for next year wait: they're saved and shown in the village's panel, and can be changed
   again once January has been played.
+- A refusal names, in river order, the three villages whose pledges can be withdrawn. The Calendars
+  map's ★ also marks a village that was persuaded for the year under way, which can't be freed.
+- After `0`, the notice says that the village's pledge is withdrawn or that it had none, and for
+  which year. If it has one waiting for next year, the notice says that this stands.
 - A `u` with nothing to take back leaves a past year's map on the screen. While the months are
   running, `u` stops them and takes back the last one.
 - All villages copy at once, from the year just ended, so an example travels one neighbor a year.

@@ -101,7 +101,8 @@ those rules, such as to a village's pests, is accepted.
   color from its background. With 16, the five stages differ from each other and from the warnings.
 - A smaller terminal gets a warning on every page, which never hides a failed save at 40 by 12 or
   more.
-- The keys.
+- The keys. The notices about pledges are true and fit on 80 columns, and a refusal names just the
+  villages that can be freed.
 - Each valley can be won, and none by doing nothing or by only sharing its water by fields.
 - Every kind of move is saved, and a campaign comes back after a quit, a kill or a failing disk. A
   save from the first release is still read, a damaged one is left alone, and so is one that's

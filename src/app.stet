@@ -1,9 +1,10 @@
 // The state of the interface, and what the player can do to it.
 import ./calendar { Calendar, Month, month_names }
-import ./game { Game, pledges_a_year }
+import ./game { Game }
 import ./layers { Layer, Lens }
 import ./river { Share }
 import ./valley { Site }
+import ./words
 
 pub data App {
   game: Game,
@@ -225,12 +226,13 @@ pub fn App.begin_persuading(edit self) {
 pub fn App.persuade(edit self, village: Size, calendar: Calendar?) {
   @page = :map
   name = @game.valley().villages[village].name
+  had_pledge = @game.pledges[village] is not none
   @notice = if not @game.persuade(village, calendar) {
-    "Only {pledges_a_year} villages a year will listen. To free one marked ★, press p and 0 there."
+    words.refusal(@game)
   } else if calendar is some(promised) {
     "{name} will plant {promised.title} in year {@game.pledge_year() + 1}."
   } else {
-    "{name} is left to itself."
+    words.withdrawal(@game, village, had_pledge)
   }
 }
 

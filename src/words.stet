@@ -1,7 +1,7 @@
 // The sentences that explain what happened.
 import ./calendar { month_names }
 import ./crop { Crop }
-import ./game { Game }
+import ./game { Game, pledges_a_year }
 import ./pests
 import ./troubles { Troubles, outbreak_month }
 
@@ -27,6 +27,31 @@ pub fn why(game: Game, year: Size, village: Size) -> Text {
       "{action}, its best neighbor in year {year}: {best.harvest} a field to its own {own.harvest}."
     }
   }
+}
+
+// Says why a village won't pledge, and names those whose pledges can be withdrawn, in river order.
+pub fn refusal(game: Game) -> Text {
+  var names = List<Text>()
+  for at, village in game.valley().villages {
+    if game.pledges[at] is not none { names.push(village.name) }
+  }
+
+  last = names.pop() else panic("a village refuses only if others have pledged")
+  "Only {pledges_a_year} villages a year. Press p and 0 on {names.join(", ")} or {last} to free it."
+}
+
+// Says what came of withdrawing a village's pledge, which leaves any that waits for next year.
+pub fn withdrawal(game: Game, village: Size, had_pledge: Bool) -> Text {
+  name = game.valley().villages[village].name
+  year = game.pledge_year() + 1
+  outcome = if had_pledge {
+    "{name}'s pledge for year {year} is withdrawn."
+  } else {
+    "{name} had no pledge for year {year}."
+  }
+
+  waiting = game.waiting_pledges[village] else return outcome
+  "{outcome} Its {waiting.title} pledge for year {year + 1} stands."
 }
 
 pub fn losses(crop: Crop) -> Text {
