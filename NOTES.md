@@ -36,7 +36,8 @@
   year's. Any for next year wait: they're saved and shown in the village's panel, and can be changed
   again once January has been played.
 - A refusal names, in river order, the three villages whose pledges can be withdrawn. The Calendars
-  map's ★ also marks a village that was persuaded for the year under way, which can't be freed.
+  map's ★ also marks a village that was persuaded for the year under way, which can't be freed once
+  January has been played.
 - After `0`, the notice says that the village's pledge is withdrawn or that it had none, and for
   which year. If it has one waiting for next year, the notice says that this stands.
 - A `u` with nothing to take back leaves a past year's map on the screen. While the months are
