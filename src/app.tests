@@ -2,20 +2,12 @@
 import extra/term_ui as ui
 import ./chapter { Chapter }
 import ./game { replayed }
+import ./player { escape, left, playing, press, render, to_next_year, to_report }
 import ./priest
-import ./screens { expect_outcome, panel_words, press, row_of, squeezed }
-import ./view
-
-const twelve_months = "            "
-
-fn at_bedulu() -> App {
-  game = Game.new(:petanu)
-  valley = game.chapter.valley()
-  App { game, selected: valley.villages[valley.village_named("Bedulu")].site }
-}
+import ./screens { expect_outcome, panel_words, row_of, squeezed }
 
 test "u takes back January, and then has nothing to take back" {
-  var app = at_bedulu()
+  var app = playing(picked: "Bedulu")
   played = panel_words(press(edit app, " "))
   expect played.contains("Pests 9% Harvest 0, standing 59 Thirst took 40, pests 1 ")
 
@@ -24,12 +16,12 @@ test "u takes back January, and then has nothing to take back" {
   expect panel_words(screen).contains("Pests 6% Harvest 0, standing 0 Thirst took 0, pests 0")
   expect press(edit app, "u").contains("nothing to take back: no month of this year")
   expect app.game == Game.new(:petanu)
-  expect_outcome(press(edit app, twelve_months), 122, "Bedulu", 39)
+  expect_outcome(press(edit app, to_report), 122, "Bedulu", 39)
 }
 
 test "the plan stays as it's now set, and counts in the months that are taken back" {
-  var app = at_bedulu()
-  expect_outcome(press(edit app, "  w\x1b[D>>\x1b[D>>>>f"), 122, "Bedulu", 39)
+  var app = playing(picked: "Bedulu")
+  expect_outcome(press(edit app, "  w{left}>>{left}>>>>f"), 122, "Bedulu", 39)
 
   february = press(edit app, "\ru")
   expect february.contains("February, year 1") and february.contains("standing 59")
@@ -40,24 +32,24 @@ test "the plan stays as it's now set, and counts in the months that are taken ba
   expect press(edit app, "\ru").contains("January, year 1")
   expect row_of(press(edit app, "w"), "Tirta") == "Tirta Empul 7 [ 3*] 5*" + " 7".repeat(10)
   expect_outcome(press(edit app, "f"), 128, "Bedulu", 73)
-  expect_outcome(press(edit app, "\r{twelve_months}"), 128, "Bedulu", 73)
+  expect_outcome(press(edit app, "\r{to_report}"), 128, "Bedulu", 73)
 }
 
 test "once January is taken back, a pledge is for this year again" {
-  var app = at_bedulu()
+  var app = playing(picked: "Bedulu")
   expect press(edit app, " up").contains("For year 1.")
-  expect_outcome(press(edit app, "2{twelve_months}"), 129, "Bedulu", 68)
+  expect_outcome(press(edit app, "2{to_report}"), 129, "Bedulu", 68)
 }
 
 test "a pledge for next year stays for next year, however many months are taken back" {
-  var app = at_bedulu()
-  (months, date, left) = each((2, "March, year 1", "★★☆"), (4, "January, year 1", "★★★"))
+  var app = playing(picked: "Bedulu")
+  (months, date, stars) = each((2, "March, year 1", "★★☆"), (4, "January, year 1", "★★★"))
   screen = press(edit app, "    p3" + "u".repeat(months))
-  expect screen.contains(date) and screen.contains(left)
+  expect screen.contains(date) and screen.contains(stars)
   expect screen.contains("Pledged Late next year")
 
-  expect_outcome(press(edit app, twelve_months), 122, "Bedulu", 39)
-  report = press(edit app, "\r{twelve_months}")
+  expect_outcome(press(edit app, to_report), 122, "Bedulu", 39)
+  report = press(edit app, "\r{to_report}")
   expect report.contains("The valley has 114 baskets")
     and row_of(report, "Bedulu").contains("Late 65")
 }
@@ -82,8 +74,8 @@ test "months that are taken back and played again leave the campaign as it was" 
 }
 
 test "u leaves a year that has ended alone, and returns from its map only by taking a month back" {
-  var app = at_bedulu()
-  screen = press(edit app, "{twelve_months}\ru")
+  var app = playing(picked: "Bedulu")
+  screen = press(edit app, "{to_next_year}u")
   expect screen.contains("January, year 2") and screen.contains("nothing to take back")
   ended = copy app.game.past
   expect press(edit app, "[u").contains("Looking back at year 1")
@@ -94,15 +86,13 @@ test "u leaves a year that has ended alone, and returns from its map only by tak
 }
 
 test "an outbreak is taken back and strikes again, and a lost valley stays lost" {
-  var app = at_bedulu()
-  valley = app.game.chapter.valley()
-  app.selected = valley.villages[valley.village_named("Pejeng")].site
-  expect press(edit app, "{twelve_months}\r".repeat(2) + "  ").contains("Pests 100%")
+  var app = playing(picked: "Pejeng")
+  expect press(edit app, to_next_year.repeat(2) + "  ").contains("Pests 100%")
   screen = press(edit app, "u")
   expect screen.contains("February, year 3") and screen.contains("Pests 5%")
   expect press(edit app, " ").contains("Pests 100%")
 
-  expect_outcome(press(edit app, twelve_months), 121, "Bedulu", 17)
+  expect_outcome(press(edit app, to_report), 121, "Bedulu", 17)
   lost = copy app.game
   expect press(edit app, "\ru").contains("nothing to take back: the valley is over.")
   expect app.game == lost and lost.status() is :lost
@@ -116,25 +106,25 @@ test "a won valley stays won" {
 }
 
 test "u does nothing on any other page, or in a dialog" {
-  var app = at_bedulu()
-  screen = press(edit app, "{twelve_months}\r  " + each("w", "f", "?", "g", "h", "r", "p", "n"))
+  var app = playing(picked: "Bedulu")
+  screen = press(edit app, "{to_next_year}  " + each("w", "f", "?", "g", "h", "r", "p", "n"))
   before = copy app
   expect press(edit app, "u") == screen and app == before
-  _ = press(edit app, "\x1b")
+  _ = press(edit app, escape)
   expect press(edit app, "u").contains("February was taken back.")
 }
 
 test "a new game has none of the old one's months to take back" {
-  var app = at_bedulu()
+  var app = playing(picked: "Bedulu")
   expect press(edit app, "   n\r\r uu").contains("nothing to take back")
   expect app.game == Game.new(:petanu)
 }
 
 test "u stops the months from running, and takes back the last" {
-  var app = at_bedulu(), session = ui.Session.new((80, 24))
+  var app = playing(picked: "Bedulu"), session = ui.Session.new((80, 24))
   session.send_keys("y")
   while app.game.month < 3 {
-    _ = session.render((edit provider) => with ui.View = edit provider { view.show(edit app) })
+    _ = render(edit session, edit app)
     session.advance(180ms)
   }
 
@@ -142,6 +132,6 @@ test "u stops the months from running, and takes back the last" {
 }
 
 test "the help gives u" {
-  var app = at_bedulu()
+  var app = playing(picked: "Bedulu")
   expect squeezed(press(edit app, "?")).contains("u Take back a month")
 }

@@ -2,23 +2,21 @@
 import ./app { App }
 import ./calendar { Month }
 import ./chapter { Chapter }
+import ./player { escape, playing, press, to_next_year, to_report }
 import ./priest { some_months }
 import ./river { Share }
-import ./screens { expect_outcome, press, row_of }
-
-// Twelve months, and Enter to close the report.
-const whole_year = "            \r"
+import ./screens { expect_outcome, row_of }
 
 test "f forecasts the first year, and plays none of it" {
-  var app = App { game: Game.new(:petanu) }
+  var app = playing()
   screen = press(edit app, "f")
   expect screen.starts_with("Forecast for year 1 in the Petanu") and screen.contains("No festival.")
   expect_outcome(screen, 122, "Bedulu", 39)
   expect row_of(screen, "Mas") == "Mas Rains 95 -43 -62 M copies Manuaba (130)"
 
   expect press(edit app, " y") == screen
-  _ = press(edit app, each("\r", "\x1b"))
-  expect app == App { game: Game.new(:petanu) }
+  _ = press(edit app, each("\r", escape))
+  expect app == playing()
 }
 
 // Looks at the forecast, plays the year out, and expects the report to say the same.
@@ -28,7 +26,7 @@ fn expect_to_come_true(game: Game) {
   expect app.game == game and not foreseen.contains("…")
   expect foreseen.starts_with("Forecast for year {game.past.size + 1} ")
 
-  report = press(edit app, "\r" + " ".repeat(12))
+  report = press(edit app, "\r{to_report}")
   expect app.page == :report(game.past.size)
   expect foreseen.replace("years would be", "years are").replace("would be", "is").lines()[2..23]
     == report.lines()[1..22]
@@ -61,8 +59,8 @@ test "a forecast comes true after any play" (chapter: Chapter, turns: [Turn; 4])
 }
 
 test "a forecast says that the valley would be lost, without ending it" {
-  var app = App { game: Game.new(:petanu) }
-  screen = press(edit app, whole_year.repeat(2) + "f")
+  var app = playing()
+  screen = press(edit app, to_next_year.repeat(2) + "f")
   expect screen.starts_with("Forecast for year 3 in the Petanu (March outbreak at Pejeng)")
   expect_outcome(screen, 121, "Bedulu", 17)
   expect row_of(screen, "Pejeng").words().get(2) == "85"
@@ -72,7 +70,7 @@ test "a forecast says that the valley would be lost, without ending it" {
 }
 
 test "a forecast says that the valley would be won" {
-  var app = App { game: Game.new(:petanu) }
+  var app = playing()
   priest.share_by_fields(edit app.game)
   for village in [0, 1, 4] { expect app.game.persuade(village, :middle) }
   while year_end(app.game).status() is :playing { priest.finish_year(edit app.game) }
@@ -81,15 +79,15 @@ test "a forecast says that the valley would be won" {
 }
 
 test "from a past year's map, w and f are about the current year, and close to its map" {
-  var app = App { game: Game.new(:petanu) }
-  now = press(edit app, whole_year)
+  var app = playing()
+  now = press(edit app, to_next_year)
   expect press(edit app, each("[w", "[f")).contains("Forecast for year 2")
   expect press(edit app, "\r") == now
 }
 
 test "once the valley is over, w and f only say so" {
-  var app = App { game: Game.new(:petanu) }
-  _ = press(edit app, whole_year.repeat(3) + "[")
+  var app = playing()
+  _ = press(edit app, to_next_year.repeat(3) + "[")
   before = copy app
   expect press(edit app, each("w", "f")).contains("The valley is over.")
   expect App { ..app, notice: "" } == before

@@ -6,8 +6,9 @@ import ./chapter { Chapter }
 import ./game { Game }
 import ./layers { Lens }
 import ./palette
+import ./player { frame_after }
 import ./priest { every_month }
-import ./screens { frame_after, panel_column }
+import ./screens { panel_column }
 
 const brackets = ascii_set("()[]")
 

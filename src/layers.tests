@@ -4,8 +4,9 @@ import ./app { App }
 import ./chapter { Chapter }
 import ./model { water_needed, water_taken }
 import ./palette { Colors, TerminalColors }
+import ./player { press }
 import ./priest { finished, some_months }
-import ./screens { as_shown, note, press, terrace }
+import ./screens { as_shown, note, terrace }
 
 fn map_of(game: Game, layer: Layer, past_year: Size? = none) -> Text {
   var app = App { game, lens: Lens { layer, past_year } }

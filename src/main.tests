@@ -6,6 +6,7 @@ import server/scenarios {
   set_disk_fault, start_command, write_file,
 }
 import ./calendar { month_names }
+import ./player { ctrl_c, escape, right, to_next_year, up }
 import ./screens { Cell, cells, expect_outcome, hue, row_of, shows, terrace_cells }
 
 const save_file = "saves/campaign.json"
@@ -21,7 +22,7 @@ fn screen(game: HostProcess, columns: tui.Dimension = 80, rows: tui.Dimension = 
 }
 
 // Types the keys, and waits for the screen to show the text.
-fn press(game: HostProcess, keys: Str, expected: Str) {
+fn type_until(game: HostProcess, keys: Str, expected: Str) {
   game.type_text(keys)
   expect becomes_true(5s, () => screen(game).contains(expected))
 }
@@ -31,21 +32,21 @@ fn start() -> HostProcess { start_command("--saves saves", has_terminal: true) }
 test "a campaign comes back as it was left, however the program ended" with scenarios {
   scenarios.run(main, autostart: false, () => {
     first = start()
-    press(first, "", "Valley 1 of 3")
-    press(first, "\r>>>y", "Year 1 in the Petanu")
-    press(first, "\r \tp3\x1b[A", "February, year 2")
-    left = screen(first)
+    type_until(first, "", "Valley 1 of 3")
+    type_until(first, "\r>>>y", "Year 1 in the Petanu")
+    type_until(first, "\r \tp3{up}", "February, year 2")
+    last_seen = screen(first)
     match each(0..4) {
       0 => first.type_text("q")
-      1 => first.type_text("\x03")
+      1 => first.type_text(ctrl_c)
       2 => first.signal(:term)
       else => first.signal(:kill)
     }
 
     expect first.wait_for_exit(10s) is not none
     second = start()
-    press(second, "", "February, year 2")
-    expect screen(second) == left and left.contains("4▲6") and left.contains("★L")
+    type_until(second, "", "February, year 2")
+    expect screen(second) == last_seen and last_seen.contains("4▲6") and last_seen.contains("★L")
   })
 }
 
@@ -53,26 +54,26 @@ test "each kind of move is saved by itself, as soon as it's made" with scenarios
   scenarios.run(main, autostart: false, () => {
     var played = Game.new(:petanu)
     game = start()
-    press(game, "\r>", "6▲4")
+    type_until(game, "\r>", "6▲4")
     played.set_share(0, 6)
     expect read_file(save_file) == json.encode(played)
 
-    press(game, "\tp3", "will plant Late")
+    type_until(game, "\tp3", "will plant Late")
     expect played.persuade(0, :late) and read_file(save_file) == json.encode(played)
 
-    press(game, " ", "February")
+    type_until(game, " ", "February")
     played.play_month()
     expect read_file(save_file) == json.encode(played)
 
-    press(game, "w>", "[ 5*]")
+    type_until(game, "w>", "[ 5*]")
     played.set_own_share(0, 1, 5)
     expect read_file(save_file) == json.encode(played)
 
-    press(game, "0", "[ 6 ]")
+    type_until(game, "0", "[ 6 ]")
     played.set_own_share(0, 1, none)
     expect read_file(save_file) == json.encode(played)
 
-    press(game, "\rn\r", "Valley 1 of 3")
+    type_until(game, "\rn\r", "Valley 1 of 3")
     expect read_file(save_file) == json.encode(Game.new(:petanu))
   })
 }
@@ -80,27 +81,27 @@ test "each kind of move is saved by itself, as soon as it's made" with scenarios
 test "a plan lasts through a restart and New Year, until the valley is begun again" with scenarios {
   scenarios.run(main, autostart: false, () => {
     first = start()
-    press(first, "\rw>>>>\x1b[C>>\r   ", "April")
+    type_until(first, "\rw>>>>{right}>>\r   ", "April")
     first.type_text("q")
     expect first.wait_for_exit(1s) == 0
 
     game = start()
-    press(game, "w", "Water plan")
+    type_until(game, "w", "Water plan")
     expect row_of(screen(game), "Tirta") == "Tirta Empul 7 3* 5* 7 [ 7 ]" + " 7".repeat(8)
-    press(game, "f", "If you change nothing more")
+    type_until(game, "f", "If you change nothing more")
     expect_outcome(screen(game), 128, "Bedulu", 73)
     foreseen = screen(game)
-    press(game, "\ry", "Year 1 in the Petanu")
+    type_until(game, "\ry", "Year 1 in the Petanu")
     expect screen(game).lines()[1..22] == foreseen.lines()[2..23]
 
-    press(game, "\rw", "Water plan")
+    type_until(game, "\rw", "Water plan")
     expect row_of(screen(game), "Tirta") == "Tirta Empul 7 [ 3*] 5*" + " 7".repeat(10)
-    press(game, "f", "Forecast for year 2 in")
+    type_until(game, "f", "Forecast for year 2 in")
     expect_outcome(screen(game), 115, "Mas", 64)
 
-    press(game, "\rn\r\rw", "Water plan")
+    type_until(game, "\rn\r\rw", "Water plan")
     expect row_of(screen(game), "Tirta") == "Tirta Empul 7 [ 7 ]" + " 7".repeat(11)
-    press(game, "f", "Forecast for year 1 in")
+    type_until(game, "f", "Forecast for year 1 in")
     expect_outcome(screen(game), 122, "Bedulu", 39)
   })
 }
@@ -108,15 +109,15 @@ test "a plan lasts through a restart and New Year, until the valley is begun aga
 test "taking back a month is saved, and taking back nothing isn't" with scenarios {
   scenarios.run(main, autostart: false, () => {
     game = start()
-    press(game, "\r u", "January was taken back")
+    type_until(game, "\r u", "January was taken back")
     expect read_file(save_file) == json.encode(Game.new(:petanu))
     if each(false, true) {
-      press(game, "            \r".repeat(3), "start the Petanu again")
+      type_until(game, to_next_year.repeat(3), "start the Petanu again")
     }
 
     // A save that's written again would come back.
     remove_file(save_file)
-    press(game, "u", "nothing to take back")
+    type_until(game, "u", "nothing to take back")
     game.type_text("q")
     expect game.wait_for_exit(1s) == 0 and read_file(save_file) is none
   })
@@ -125,17 +126,17 @@ test "taking back a month is saved, and taking back nothing isn't" with scenario
 test "only the months played since the program started can be taken back" with scenarios {
   scenarios.run(main, autostart: false, () => {
     first = start()
-    press(first, "\r    u", "April was taken back")
+    type_until(first, "\r    u", "April was taken back")
     first.type_text("q")
     expect first.wait_for_exit(1s) == 0
 
     game = start()
-    press(game, "", "April, year 1")
-    press(game, "u", "nothing to take back: last month was played in an earlier sitting.")
+    type_until(game, "", "April, year 1")
+    type_until(game, "u", "nothing to take back: last month was played in an earlier sitting.")
     expect screen(game).contains("April, year 1")
-    press(game, "  wufu?u\r" + "\t".repeat(9) + "pu", "Persuade Bedulu")
-    press(game, "p", "June, year 1")
-    press(game, "uuu", "nothing to take back")
+    type_until(game, "  wufu?u\r" + "\t".repeat(9) + "pu", "Persuade Bedulu")
+    type_until(game, "p", "June, year 1")
+    type_until(game, "uuu", "nothing to take back")
     expect screen(game).contains("April, year 1")
   })
 }
@@ -143,17 +144,17 @@ test "only the months played since the program started can be taken back" with s
 test "both years' pledges last through a restart in a January that was taken back" with scenarios {
   scenarios.run(main, autostart: false, () => {
     first = start()
-    press(first, "\r\tp2 p3", "will plant Late in year 2")
+    type_until(first, "\r\tp2 p3", "will plant Late in year 2")
     february = read_file(save_file)
-    press(first, "u", "January was taken back")
+    type_until(first, "u", "January was taken back")
     first.signal(:kill)
     expect first.wait_for_exit(1s) is not none
 
     game = start()
-    press(game, "\t", "Sebatu  12 fields")
+    type_until(game, "\t", "Sebatu  12 fields")
     expect screen(game).contains("January, year 1")
     expect screen(game).contains("★M") and screen(game).contains("Pledged Late next year")
-    press(game, " ", "February")
+    type_until(game, " ", "February")
     expect read_file(save_file) == february
   })
 }
@@ -164,10 +165,10 @@ test "looking ahead neither makes a save nor changes one" with scenarios {
     if each(false, true) { write_file(save_file, json.encode(Game.new(:petanu)) + "\n") }
     before = read_file(save_file)
     game = start()
-    press(game, "\rf", "Forecast for year 1")
-    press(game, " yw y", "Water plan")
-    press(game, "\x1b", "January, year 1")
-    press(game, "\tp", "What each choice would bring")
+    type_until(game, "\rf", "Forecast for year 1")
+    type_until(game, " yw y", "Water plan")
+    type_until(game, escape, "January, year 1")
+    type_until(game, "\tp", "What each choice would bring")
     game.type_text("pq")
     expect game.wait_for_exit(1s) == 0 and read_file(save_file) == before
   })
@@ -175,9 +176,9 @@ test "looking ahead neither makes a save nor changes one" with scenarios {
 
 test "q is a success, and Ctrl-C isn't" with scenarios {
   scenarios.run(main, autostart: false, () => {
-    (key, code) = each(("q", 0), ("\x03", 130))
+    (key, code) = each(("q", 0), (ctrl_c, 130))
     game = start()
-    press(game, "", "Valley 1 of 3")
+    type_until(game, "", "Valley 1 of 3")
     game.type_text(key)
     expect game.wait_for_exit(1s) == code
   })
@@ -189,7 +190,7 @@ test "a second copy can't play the same campaign" with scenarios {
     expect becomes_true(1s, () => copies.count(game => game.exit_code() == 1) == 1)
     for game in copies {
       if game.exit_code() is none {
-        press(game, "\r ", "February")
+        type_until(game, "\r ", "February")
       } else {
         expect game.terminal_output().contains("already being played")
       }
@@ -223,10 +224,10 @@ test "a save with a harvest before any crop was ripe is left alone" with scenari
 test "a campaign that's put in the folder during play isn't overwritten" with scenarios {
   scenarios.run(main, autostart: false, () => {
     game = start()
-    press(game, "\r ", "February")
+    type_until(game, "\r ", "February")
     other = json.encode(Game.new(:ayung))
     write_file(save_file, other)
-    press(game, " ", "March")
+    type_until(game, " ", "March")
     expect read_file(save_file) == other and screen(game).contains("Not saved")
 
     game.type_text("q")
@@ -240,16 +241,16 @@ fn copy_of_save() -> Text { read_file(save_file) else panic("nothing has been sa
 test "a backup that's restored just after starting the valley again is left alone" with scenarios {
   scenarios.run(main, autostart: false, () => {
     game = start()
-    press(game, "\r            \r   ", "April, year 2")
+    type_until(game, "\r{to_next_year}   ", "April, year 2")
     backup = copy_of_save()
-    press(game, "n\r\r", "January, year 1")
+    type_until(game, "n\r\r", "January, year 1")
     write_file(save_file, backup)
-    press(game, " ", "February")
+    type_until(game, " ", "February")
     expect screen(game).contains("Not saved")
 
     game.type_text("q")
     expect game.wait_for_exit(1s) == 1 and read_file(save_file) == backup
-    press(start(), "", "April, year 2")
+    type_until(start(), "", "April, year 2")
   })
 }
 
@@ -257,15 +258,15 @@ test "a backup that's restored one move later is left alone, until it's deleted"
   scenarios.run(main, autostart: false, () => {
     (key, shown, next, last) = each((" ", "March", "April", "May"), ("<", "8▲2", "March", "April"))
     game = start()
-    press(game, "\r ", "February")
+    type_until(game, "\r ", "February")
     backup = copy_of_save()
-    press(game, key, shown)
+    type_until(game, key, shown)
     write_file(save_file, backup)
-    press(game, " ", "{next}, year 1")
+    type_until(game, " ", "{next}, year 1")
     expect screen(game).contains("Not saved") and read_file(save_file) == backup
 
     remove_file(save_file)
-    press(game, " ", "{last}, year 1")
+    type_until(game, " ", "{last}, year 1")
     expect month_names[json.decode_saved<Game>(copy_of_save()).month] == last
     expect not screen(game).contains("Not saved")
     game.type_text("q")
@@ -276,11 +277,11 @@ test "a backup that's restored one move later is left alone, until it's deleted"
 test "a copy of just what the game last saved doesn't count as a replacement" with scenarios {
   scenarios.run(main, autostart: false, () => {
     game = start()
-    press(game, "\r ", "February")
+    type_until(game, "\r ", "February")
     backup = copy_of_save()
-    press(game, " u", "February was taken back")
+    type_until(game, " u", "February was taken back")
     write_file(save_file, backup)
-    press(game, " ", "March")
+    type_until(game, " ", "March")
     expect json.decode_saved<Game>(copy_of_save()).month == 2
     expect not screen(game).contains("Not saved")
     game.type_text("q")
@@ -289,7 +290,7 @@ test "a copy of just what the game last saved doesn't count as a replacement" wi
 }
 
 // Types the keys on a terminal of 60 by 18, and waits for it to show the text and the warning.
-fn press_small(game: HostProcess, keys: Str, expected: Str) {
+fn type_until_small(game: HostProcess, keys: Str, expected: Str) {
   game.type_text(keys)
   expect becomes_true(5s, () => {
     shown = screen(game, 60, 18)
@@ -300,21 +301,21 @@ fn press_small(game: HostProcess, keys: Str, expected: Str) {
 fn start_small() -> HostProcess {
   game = start()
   game.resize(60, 18)
-  press_small(game, "", "Valley 1 of 3")
+  type_until_small(game, "", "Valley 1 of 3")
   game
 }
 
 test "the warning comes and goes as the terminal is resized, with no key pressed" with scenarios {
   scenarios.run(main, autostart: false, () => {
     game = start_small()
-    press_small(game, "\r ", "February")
+    type_until_small(game, "\r ", "February")
 
     game.resize(80, 24)
-    press(game, "", "? help  q quit")
+    type_until(game, "", "? help  q quit")
     expect screen(game).contains("February") and not screen(game).contains("Needs 80 by 24")
 
     game.resize(60, 18)
-    press_small(game, "", "February")
+    type_until_small(game, "", "February")
   })
 }
 
@@ -322,12 +323,12 @@ test "a small terminal saves its moves, and says so if it can't" with scenarios 
   scenarios.run(main, autostart: false, () => {
     var played = Game.new(:petanu)
     game = start_small()
-    press_small(game, "\r ", "February")
+    type_until_small(game, "\r ", "February")
     played.play_month()
     expect read_file(save_file) == json.encode(played)
 
     write_file(save_file, "shopping list")
-    press_small(game, " ", "Not saved")
+    type_until_small(game, " ", "Not saved")
   })
 }
 
@@ -347,7 +348,7 @@ test "a move is saved just when there's room and that erases nothing of anyone e
     var played = Game.new(:petanu), theirs: Text? = none, is_full = false, is_saved = true
     var saves = List<Text>()  // The latest is first.
     game = start()
-    press(game, "\r", "January")
+    type_until(game, "\r", "January")
     for happening in happenings {
       match happening {
         :other_campaign => theirs = json.encode(Game.new(:oos))
@@ -369,7 +370,7 @@ test "a move is saved just when there's room and that erases nothing of anyone e
         :move => {
           before = read_file(save_file)
           played.play_month()
-          press(game, " ", "{month_names[played.month]}, year 1")
+          type_until(game, " ", "{month_names[played.month]}, year 1")
           is_saved = theirs is none and not is_full
           expect screen(game).contains("Not saved") == not is_saved
           expect read_file(save_file) == if is_saved { json.encode(played) } else { before }
@@ -394,15 +395,15 @@ test "saving goes on once a failing disk has recovered, wherever it failed" with
   scenarios.run(main, autostart: false, () => {
     var played = Game.new(:petanu)
     game = start()
-    press(game, "\r ", "February")
+    type_until(game, "\r ", "February")
     for month in ["March", "April"] {
       set_disk_fault(:error_after(each(0, 1)))
-      press(game, " ", month)
+      type_until(game, " ", month)
       expect screen(game).contains("Not saved")
       set_disk_fault(:ok)
     }
 
-    press(game, " ", "May, year 1")
+    type_until(game, " ", "May, year 1")
     for _ in 0..4 { played.play_month() }
     expect read_file(save_file) == json.encode(played) and not screen(game).contains("Not saved")
   })
@@ -411,9 +412,9 @@ test "saving goes on once a failing disk has recovered, wherever it failed" with
 test "a full disk is reported, and the moves are saved once there's room" with scenarios {
   scenarios.run(main, autostart: false, () => {
     game = start()
-    press(game, "\r ", "February")
+    type_until(game, "\r ", "February")
     main_host().edit_disk((edit disk) => disk.free_bytes = 0)
-    press(game, " ", "Not saved")
+    type_until(game, " ", "Not saved")
 
     has_room = each(false, true)
     if has_room {
@@ -423,7 +424,7 @@ test "a full disk is reported, and the moves are saved once there's room" with s
     game.type_text("q")
     expect game.wait_for_exit(1s) == if has_room { 0 } else { 1 }
     expect game.terminal_output().contains("weren't saved") == not has_room
-    press(start(), "", if has_room { "March, year 1" } else { "February, year 1" })
+    type_until(start(), "", if has_room { "March, year 1" } else { "February, year 1" })
   })
 }
 
@@ -448,7 +449,7 @@ test "a crash or a failing disk leaves a month that was really played" with scen
 
 test "the campaign is kept under the home folder unless another is named" with scenarios {
   scenarios.run(main, autostart: false, settings: ["HOME=/home/ayu"], () => {
-    press(start_command("", has_terminal: true), "\r ", "February")
+    type_until(start_command("", has_terminal: true), "\r ", "February")
     expect read_file("/home/ayu/.local/share/terraces/campaign.json") is not none
   })
 }
@@ -472,11 +473,11 @@ test "with 16 colors, the marks can be seen in the picture, on the map and in th
     with scenarios {
   scenarios.run(main, autostart: false, settings: [each("TERM=xterm", "TERM=linux")], () => {
     game = start()
-    press(game, "", "Valley 1 of 3")
+    type_until(game, "", "Valley 1 of 3")
     picture = cells(frame(game))[13..].join([])
     expect stage_marks.all(mark => shows(picture, mark))
 
-    press(game, "\r ", "February")
+    type_until(game, "\r ", "February")
     for name in ["Sebatu", "Pejeng", "Mas", "Bedulu"] { expect shows(terrace_of(game, name), ',') }
     for name in ["Kedisan", "Pujung"] { expect shows(terrace_of(game, name), '.') }
     legend = cells(frame(game))[22]
@@ -488,7 +489,7 @@ test "with 16 colors, a warning stands out from fallow fields, and pests can be 
     with scenarios {
   scenarios.run(main, autostart: false, settings: [each("TERM=xterm", "TERM=linux")], () => {
     game = start()
-    press(game, "\r    ", "May, year 1")
+    type_until(game, "\r    ", "May, year 1")
     for name in ["Sebatu", "Bedulu"] {
       terrace = terrace_of(game, name)
       (field, warning) = (terrace[0], terrace[4])
@@ -496,7 +497,7 @@ test "with 16 colors, a warning stands out from fallow fields, and pests can be 
       expect hue(field.style.background) != hue(warning.style.background)
     }
 
-    press(game, "mm", "100% is a plague")
+    type_until(game, "mm", "100% is a plague")
     expect "*24%".char_list().all(mark => shows(terrace_of(game, "Sebatu"), mark))
     expect "_10%".char_list().all(mark => shows(terrace_of(game, "Petulu"), mark))
   })

@@ -4,10 +4,10 @@ import extra/tui { Color }
 import ./app { App }
 import ./calendar { Stage }
 import ./chapter { Chapter }
-import ./game { Game }
 import ./layers { Layer, Lens }
+import ./player { frame_after, playing, to_report }
 import ./priest { finished, some_months }
-import ./screens { Cell, as_shown, frame_after, hue, panel_column, terrace_cells }
+import ./screens { Cell, as_shown, hue, panel_column, terrace_cells }
 
 // Returns the screen as a terminal with these colors would show it.
 fn seen(take app: App, support: ColorSupport, size: (Int, Int) = (80, 24)) -> List<List<Cell>> {
@@ -63,8 +63,8 @@ test "every terrace, name, letter, note and stream can be seen on every map, in 
 test "every mark can be seen on the other pages, and on a large screen, in any colors" {
   support = each(ColorSupport.ansi16, ColorSupport.ansi256, ColorSupport.true_color)
   size = each((80, 24), (200, 60))
-  var app = App { game: Game.new(each(Chapter.all)) }
-  for keys in ["g", "\r\tp", "3", "w", "f", "\r            ", "h", "\r   "] {
+  var app = playing(each(Chapter.all))
+  for keys in ["g", "\r\tp", "3", "w", "f", "\r{to_report}", "h", "\r   "] {
     _ = frame_after(edit app, keys)
     expect hidden_marks(seen(app, support, size)) == []
   }

@@ -3,8 +3,9 @@ import ./app { App }
 import ./chapter { Chapter }
 import ./layers { Lens }
 import ./model { stages, tenths_west, water_at, water_needed, water_taken }
+import ./player { pick, playing, press, to_next_year }
 import ./priest { every_month, finished, some_months }
-import ./screens { panel_rows, panel_words, press, squeezed }
+import ./screens { panel_rows, panel_words, squeezed }
 
 fn marks(calendar: Calendar) -> Text {
   stages(calendar).replace("f", "≈").replace("g", ",").replace("h", "\"").replace("r", "¥")
@@ -164,25 +165,16 @@ test "each month's letter stands over what was grown in that month, in this year
   }
 }
 
-// Twelve months, and Enter to close the report.
-const whole_year = "            \r"
-
 // Picks a village, and returns the words of its panel's rows that have a calendar.
-fn pick(edit app: App, name: Str) -> List<Text> {
-  app.selected =
-    app.game.valley().sites.find_where(site => site.name == name) else panic("no such village")
+fn calendar_rows(edit app: App, name: Str) -> List<Text> {
+  pick(edit app, name)
   panel_rows(press(edit app, "")).filter(row => row.contains("≈")).map(row => squeezed(row))
 }
 
-fn petanu_after(keys: Str) -> App {
-  var app = App { game: Game.new(:petanu) }
-  _ = press(edit app, keys)
-  app
-}
-
 test "Manuaba's 130 stands beside Middle, which earned it, though it has taken up Late" {
-  var app = petanu_after(whole_year)
-  expect pick(edit app, "Mas") == [
+  var app = playing()
+  _ = press(edit app, to_next_year)
+  expect calendar_rows(edit app, "Mas") == [
     "Mas M {marks(:middle)} R 95",
     "Manuaba L {marks(:late)} M 130",
     "Bedulu R {marks(:rains)} E 39",
@@ -190,9 +182,8 @@ test "Manuaba's 130 stands beside Middle, which earned it, though it has taken u
 }
 
 test "the headings stand over this year's part and last year's, with the whole reason above" {
-  var app = petanu_after(whole_year)
-  _ = pick(edit app, "Manuaba")
-  expect panel_rows(press(edit app, ""))[5..18] == [
+  var app = playing(picked: "Manuaba")
+  expect panel_rows(press(edit app, to_next_year))[5..18] == [
     "Copied Late from Pujung, its",
     "best neighbor in year 1: 137",
     "a field to its own 130.",
@@ -210,27 +201,27 @@ test "the headings stand over this year's part and last year's, with the whole r
 }
 
 test "a pledge changes this year's part of a row, and never last year's" {
-  var app = petanu_after(whole_year)
-  _ = pick(edit app, "Manuaba")
-  _ = press(edit app, each("p1", "p1   "))
-  expect pick(edit app, "Mas")[1] == "Manuaba E {marks(:early)} M 130"
+  var app = playing(picked: "Manuaba")
+  _ = press(edit app, to_next_year + each("p1", "p1   "))
+  expect calendar_rows(edit app, "Mas")[1] == "Manuaba E {marks(:early)} M 130"
 }
 
 test "last year's part moves on at New Year, and a past year's rows have just their own" {
-  var app = petanu_after(whole_year.repeat(2))
-  expect pick(edit app, "Mas") == [
+  var app = playing()
+  _ = press(edit app, to_next_year.repeat(2))
+  expect calendar_rows(edit app, "Mas") == [
     "Mas L {marks(:late)} M 50",
     "Manuaba M {marks(:middle)} L 109",
     "Bedulu M {marks(:middle)} R 93",
   ]
 
   _ = press(edit app, "[[")
-  expect pick(edit app, "Mas")
+  expect calendar_rows(edit app, "Mas")
     == ["Mas R {marks(:rains)} 95", "Manuaba M {marks(:middle)} 130", "Bedulu E {marks(:early)} 39"]
 }
 
 test "the first year has nothing for last year" {
-  var app = petanu_after("")
-  expect pick(edit app, "Mas")
+  var app = playing()
+  expect calendar_rows(edit app, "Mas")
     == ["Mas R {marks(:rains)}", "Manuaba M {marks(:middle)}", "Bedulu E {marks(:early)}"]
 }

@@ -2,14 +2,15 @@ import ./app { App }
 import ./calendar { month_names }
 import ./chapter { Chapter }
 import ./model
+import ./player { pick, playing, press, to_next_year }
 import ./priest { every_month, some_months }
-import ./screens { expect_outcome, press, row_of, squeezed }
+import ./screens { expect_outcome, row_of, squeezed }
 
 test "a digit pledges the calendar beside it, for the year that the dialog names" {
   (choice, months) = (each(0..5), each(0, 1, 11, 12))
   calendar = Calendar.all[choice]
   year = if months == 0 { 1 } else { 2 }
-  var app = App { game: Game.new(:petanu) }
+  var app = playing()
   for _ in 0..months { app.game.play_month() }
 
   dialog = press(edit app, "\t\tp")
@@ -82,11 +83,8 @@ fn prospects(screen: Str) -> List<Text> {
   rows[last - 5..last + 1].map(row => squeezed(row.char_list()[start..79].map(c => "{c}").join("")))
 }
 
-// The rest of a year, and Enter to close the report.
-const rest_of_year = "            \r"
-
 test "Bedulu's choices have this year's harvests in January, and next year's after that" {
-  var app = App { game: Game.new(:petanu), selected: 9 }
+  var app = playing(picked: "Bedulu")
   expect prospects(press(edit app, "p"))
     == ["39 122", "68 129", "55 127", "22 119", "45 122", "39 122"]
   expect app.game == Game.new(:petanu)
@@ -99,21 +97,21 @@ test "Bedulu's choices have this year's harvests in January, and next year's aft
   expect_outcome(foreseen, 122, "Bedulu", 39)
   expect row_of(foreseen, "Bedulu").ends_with("L ★ persuaded")
 
-  report = press(edit app, "\r{rest_of_year.repeat(2)}r")
+  report = press(edit app, "\r{to_next_year.repeat(2)}r")
   expect row_of(report, "Bedulu").starts_with("Bedulu Late 65 ")
     and report.contains("The valley has 114 ")
 }
 
 test "if the valley would end first, the dialog says so, and still takes the pledge" {
-  var app = App { game: Game.new(:petanu) }
-  dialog = press(edit app, "{rest_of_year.repeat(2)} \tp")
+  var app = playing()
+  dialog = press(edit app, "{to_next_year.repeat(2)} \tp")
   expect dialog.contains("Persuade Sebatu") and dialog.contains("The valley would end first")
   expect prospects(dialog).all(text => text.is_empty())
   expect press(edit app, "3").contains("Sebatu will plant Late in year 4.")
 }
 
 test "a village that would refuse has numbers only for leaving it alone" {
-  var app = App { game: Game.new(:petanu) }
+  var app = playing()
   expect prospects(press(edit app, "\tp1\tp3\tp3p")).all(text => text != "would refuse")
   manuaba = press(edit app, "p\t\tp")
   expect prospects(manuaba) == List<Text>.filled(5, "would refuse") + [what_came_of(app, 3, "0")]
@@ -160,12 +158,12 @@ test "nothing of the panel shows beside the dialog's choices, at any width" {
 
 // Picks a village, makes a choice in its dialog, and returns the notice as 80 columns show it.
 fn ask(edit app: App, name: Str, key: Str) -> Text {
-  app.selected = app.game.valley().villages[app.game.valley().village_named(name)].site
+  pick(edit app, name)
   press(edit app, "p{key}").lines()[22]
 }
 
 test "a refusal names the villages that can be freed, and not one that was persuaded for this year" {
-  var app = App { game: Game.new(:petanu) }
+  var app = playing()
   _ = ask(edit app, "Sebatu", "2 ")
   for name in ["Manuaba", "Kedisan", "Pujung"] { _ = ask(edit app, name, "2") }
   expect press(edit app, "mmm").contains("★ persuaded")
@@ -179,7 +177,7 @@ test "a refusal names the villages that can be freed, and not one that was persu
 }
 
 test "once January is taken back, 0 says that a pledge for next year stands" {
-  var app = App { game: Game.new(:petanu) }
+  var app = playing()
   _ = press(edit app, " ")
   _ = ask(edit app, "Pujung", "1u")
   expect ask(edit app, "Pujung", "0")
@@ -192,7 +190,7 @@ test "once January is taken back, 0 says that a pledge for next year stands" {
 }
 
 test "once January is taken back, a refusal names this year's pledges, and not next year's" {
-  var app = App { game: Game.new(:petanu) }
+  var app = playing()
   for name in ["Sebatu", "Kedisan", "Pujung"] { _ = ask(edit app, name, "2") }
   _ = press(edit app, " ")
   _ = ask(edit app, "Mas", "1u")
@@ -253,7 +251,7 @@ test "every notice about a pledge is true, and its advice works" (
   starts_in_december: Bool,
   moves: [Move; 16],
 ) {
-  var app = App { game: Game.new(chapter) }, ledger = Ledger()
+  var app = playing(chapter), ledger = Ledger()
   if starts_in_december { _ = press(edit app, " ".repeat(11)) }
   for move in moves {
     match move {

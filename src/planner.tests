@@ -2,21 +2,12 @@ import json
 import ./app { App }
 import ./chapter { Chapter }
 import ./model { outcome, tenths_west, water_needed, water_taken }
+import ./player { down, escape, left, playing, press, right, to_report, up }
 import ./priest { finish_year, some_months }
-import ./screens { expect_outcome, panel_words, press, row_of, squeezed }
-
-const up = "\x1b[A"
-const down = "\x1b[B"
-const right = "\x1b[C"
-const left = "\x1b[D"
+import ./screens { expect_outcome, panel_words, row_of, squeezed }
 
 // Tirta Empul's January is turned to 3, and its February to 5.
 const two_turns = "w>>>>{right}>>"
-
-// Space stops at the report, so this plays just the rest of a year.
-const to_report = "            "
-
-fn petanu() -> App { App { game: Game.new(:petanu) } }
 
 // Returns the months under which a row of the grid has this mark.
 fn months_with(screen: Str, first_word: Str, mark: Str) -> Text {
@@ -39,7 +30,7 @@ fn months_with(screen: Str, first_word: Str, mark: Str) -> Text {
 }
 
 test "w shows the usual shares and the shortages, and changes nothing" {
-  var app = petanu()
+  var app = playing()
   screen = press(edit app, "f yw")
   expect row_of(screen, "Tirta") == "Tirta Empul 7 [ 7 ]" + " 7".repeat(11)
   expect row_of(screen, "Gunung") == "Gunung Kawi" + " 5".repeat(13)
@@ -47,12 +38,12 @@ test "w shows the usual shares and the shortages, and changes nothing" {
   expect row_of(screen, "Pejeng") == "Pejeng 45 of 48 Bedulu 0 of 48"
 
   expect press(edit app, " y") == screen and not app.is_running
-  _ = press(edit app, each("\r", "\x1b"))
-  expect app == petanu()
+  _ = press(edit app, each("\r", escape))
+  expect app == playing()
 }
 
 test "the page, the forecast, the panel and the harvest all follow each turn" {
-  var app = petanu()
+  var app = playing()
   first = press(edit app, "w>>>>")
   expect row_of(first, "Tirta").starts_with("Tirta Empul 7 [ 3*] 7 7")
   expect months_with(first, "Short", "!") == "Feb Mar May Jul Aug Sep"
@@ -74,7 +65,7 @@ test "the page, the forecast, the panel and the harvest all follow each turn" {
 }
 
 test "the map and the page turn the same plan, and only a turn gives a month its own share" {
-  var app = petanu()
+  var app = playing()
   expect row_of(press(edit app, "{two_turns}{right.repeat(3)}<>"), "Tirta")
     == "Tirta Empul 7 3* 5* 7 7 [ 7*]" + " 7".repeat(7)
   expect row_of(press(edit app, "\r>w"), "Tirta")
@@ -88,7 +79,7 @@ test "the map and the page turn the same plan, and only a turn gives a month its
 }
 
 test "a turn past either end changes nothing, and nor does 0 on the usual share" {
-  var app = petanu()
+  var app = playing()
   turn = each("<", ">", ",", ".")
   _ = press(edit app, "w{turn.repeat(10)}{left}{turn.repeat(10)}")
   before = copy app.game
@@ -98,7 +89,7 @@ test "a turn past either end changes nothing, and nor does 0 on the usual share"
 }
 
 test "a change to a month that's been played counts from next year" {
-  var app = petanu()
+  var app = playing()
   (turns, harvest) = each((">>>>", "95"), ("", "93"))
   expect_outcome(press(edit app, " w{left}{turns}f"), 122, "Bedulu", 39)
   expect_outcome(press(edit app, "\r{to_report}"), 122, "Bedulu", 39)
@@ -117,7 +108,7 @@ test "the cursor starts on this month, at the picked weir or else the first" {
 }
 
 test "the cursor stops at the edges, and turns only the cell that it's on" {
-  var app = petanu()
+  var app = playing()
   screen = press(edit app, "w{(down + right).repeat(15)}>")
   expect row_of(screen, "Gunung") == "Gunung Kawi" + " 5".repeat(12) + " [ 4*]"
   expect row_of(press(edit app, (up + left).repeat(15)), "Tirta")

@@ -2,8 +2,9 @@
 import ./app { App }
 import ./chapter { Chapter }
 import ./model { outcome }
+import ./player { press }
 import ./priest { every_month, finished }
-import ./screens { press, row_of, squeezed }
+import ./screens { row_of, squeezed }
 
 test "a report has each village's harvest and losses under their own headings" {
   game = finished(each(Chapter.all))

@@ -1,23 +1,8 @@
-// Helpers for tests that type keys and read the screen. A Session runs the view with no terminal.
+// Helpers that read a screen: its rows, its panel, its terraces and its colors.
 import colors { ColorSupport }
-import extra/term_ui as ui
 import extra/tui { Color, Frame, Style }
-import ./app { App }
 import ./game { Game }
 import ./layout { Layout }
-import ./view
-
-// Returns the screen after these keys are typed.
-pub fn frame_after(edit app: App, keys: Str, size: (Int, Int) = (80, 24)) -> Frame {
-  var session = ui.Session.new(size)
-  session.send_keys(keys, uses_alt: false)
-  session.render((edit provider) => with ui.View = edit provider { view.show(edit app) })
-}
-
-// Returns just its text.
-pub fn press(edit app: App, keys: Str, size: (Int, Int) = (80, 24)) -> Text {
-  frame_after(edit app, keys, size).text()
-}
 
 // Where the panel begins, on a screen of 80 columns.
 pub const panel_column = 51

@@ -2,8 +2,9 @@
 import ./app { App, Page }
 import ./chapter { Chapter }
 import ./game { Game }
+import ./player { press }
 import ./priest { finish_year }
-import ./screens { press, squeezed }
+import ./screens { squeezed }
 import ./words
 
 const warning = "Needs 80 by 24"

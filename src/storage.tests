@@ -1,6 +1,6 @@
 import system { FakeDisk }
 import ./app { App }
-import ./screens { press }
+import ./player { press }
 
 // The first release wrote this, in June of year 2, with one pledge kept and another to come.
 const sample: Str = embed "samples/campaign.json"

@@ -1,16 +1,10 @@
 import ./chapter { Chapter }
-import ./priest
-import ./screens { panel_words, press, squeezed }
-
-// Twelve months, and Enter to close the report.
-const whole_year = "            \r"
-
-fn playing(chapter: Chapter = :petanu) -> App { App { game: Game.new(chapter) } }
-
-fn screen_after(keys: Str) -> Text {
-  var app = playing()
-  press(edit app, keys)
+import ./player {
+  ctrl_c, down, escape, frame_after, left, playing, press, render, right, screen_after,
+  to_next_year, to_report, up,
 }
+import ./priest
+import ./screens { panel_words, squeezed }
 
 test "the map names every village and its calendar, on small and large screens" {
   var app = playing(each(Chapter.all))
@@ -29,7 +23,7 @@ test "Space plays a month, and the terraces flood, ripen and lie fallow" {
 test "a screen of any size can be drawn" {
   var app = playing(each(Chapter.all))
   size = (each(0, 1, 9, 31, 45), each(0, 1, 5, 12))
-  expect press(edit app, "g?\rw>f\r\tp1{whole_year}h\rr\r[mmn", size) succeeds
+  expect press(edit app, "g?\rw>f\r\tp1{to_next_year}h\rr\r[mmn", size) succeeds
 }
 
 test "the arrows reach every village and weir" {
@@ -79,8 +73,7 @@ test "picking a village underlines its neighbors, and no others" {
   villages = copy app.game.valley().villages
   for village in villages {
     app.selected = village.site
-    var session = ui.Session.new((80, 24))
-    frame = session.render((edit provider) => with ui.View = edit provider { show(edit app) })
+    frame = frame_after(edit app, "")
     underlined = frame.runs().join([]).filter(part => part.style.underline).map(part => part.text)
     expect underlined.sorted() == village.neighbors.map(other => villages[other].name).sorted()
   }
@@ -95,7 +88,7 @@ test "water that's sent one way is missing the other way" {
 
 test "every village says whom it copied, with the harvests that it compared" {
   var app = playing(each(Chapter.all))
-  _ = press(edit app, whole_year)
+  _ = press(edit app, to_next_year)
   villages = copy app.game.valley().villages
   harvests = app.game.past[0].farms.map(farm => farm.crop.harvested)
   for at, village in villages {
@@ -121,7 +114,7 @@ test "p offers the calendars, and a digit takes the village's pledge" {
   expect screen.contains("Sebatu L") and screen.contains("★L") and screen.contains("★★☆")
   expect screen.contains("Sebatu will plant Late in year 1.")
   expect screen_after("\tp3p0").contains("Sebatu E") and screen_after("\tp3p0").contains("★★★")
-  expect screen_after("\tp\x1b") == screen_after("\t")
+  expect screen_after("\tp{escape}") == screen_after("\t")
 }
 
 test "a pledge after January is for the next year" {
@@ -148,7 +141,7 @@ test "m goes round the maps" {
 
 test "[ and ] show the maps of past years, and stop at both ends" {
   var app = playing()
-  now = press(edit app, "{whole_year}{whole_year} \t")
+  now = press(edit app, "{to_next_year}{to_next_year} \t")
   expect press(edit app, "[[[").contains("Looking back at year 1")
   expect press(edit app, "")
     .contains("Harvested {app.game.past[0].farms[0].crop.harvested} a field")
@@ -174,7 +167,7 @@ test "y plays the rest of the year, unless a key stops it" {
   session.send_keys("y")
   for beat in 0..30 {
     if stops and beat == 4 { session.send_keys(" ") }
-    _ = session.render((edit provider) => with ui.View = edit provider { show(edit app) })
+    _ = render(edit session, edit app)
     if not stops or beat != 3 { session.advance(running_month) }
   }
 
@@ -183,9 +176,9 @@ test "y plays the rest of the year, unless a key stops it" {
 
 test "the history explains any harvest, and leads to its map" {
   var app = playing()
-  _ = press(edit app, whole_year.repeat(2))
+  _ = press(edit app, to_next_year.repeat(2))
   first = copy app.game.past[0].farms[1].crop
-  screen = press(edit app, "h\x1b[D\x1b[D\x1b[B")
+  screen = press(edit app, "h{left}{left}{down}")
   expect screen.contains("[L {first.harvested}]")
   expect screen.contains(
     "Kedisan harvested {first.harvested} baskets a field. {words.losses(first)}."
@@ -196,10 +189,10 @@ test "the history explains any harvest, and leads to its map" {
 
 test "the map, the history and the report open each other at the same year" {
   var app = playing()
-  _ = press(edit app, "{whole_year.repeat(2)}\t\t[[h")
+  _ = press(edit app, "{to_next_year.repeat(2)}\t\t[[h")
   expect app.page == :history(0, 1)
   expect press(edit app, "r").contains("Year 1 in the Petanu")
-  _ = press(edit app, "\x1b[Ch")
+  _ = press(edit app, "{right}h")
   expect app.page == :history(1, 0)
 }
 
@@ -211,12 +204,12 @@ test "a past year's map has that year's troubles" {
   expect press(edit app, "[[").lines()[1] == "Then: March outbreak at Batuan"
 
   app = playing(:ayung)
-  expect press(edit app, whole_year).contains("Now: quota of 3 Nonstop (has 15)")
+  expect press(edit app, to_next_year).contains("Now: quota of 3 Nonstop (has 15)")
   expect press(edit app, "[").lines()[1] == "Then: quota of 3 Nonstop (has 11)"
 }
 
 test "troubles are announced a year ahead" {
-  expect screen_after(whole_year).contains("Now: calm  Next year: March outbreak at Pejeng")
+  expect screen_after(to_next_year).contains("Now: calm  Next year: March outbreak at Pejeng")
   var app = playing(:ayung)
   expect press(edit app, "").contains("Now: quota of 3 Nonstop (has 11)")
 }
@@ -307,7 +300,7 @@ test "winning a valley leads to the next, and the last to a new campaign" {
 
 test "a lost valley can be looked at and tried again, but not played on" {
   var app = playing()
-  expect press(edit app, whole_year.repeat(3) + "r").contains("the valley is lost")
+  expect press(edit app, to_next_year.repeat(3) + "r").contains("the valley is lost")
   lost = copy app.game
   expect press(edit app, "\r y<]\tp1").contains("Looking back at year 3")
   expect app.game == lost
@@ -317,12 +310,12 @@ test "a lost valley can be looked at and tried again, but not played on" {
 
 test "a game isn't given up without asking" {
   expect screen_after("  n").contains("start the Petanu again")
-  expect screen_after("  n\x1b") == screen_after("  ")
+  expect screen_after("  n{escape}") == screen_after("  ")
 }
 
-const any_keys: [Str; 24] = [
-  "\t", "\r", "\x1b[A", "\x1b[B", "\x1b[C", "\x1b[D", "<", ">", "p2", "p5", "p0", " ",
-  "            ", "m", "[", "]", "h", "r", "n", "?", "w", "f", "0", "u",
+const any_keys: List<Text> = [up, down, right, left, to_report] + [
+  "\t", "\r", "<", ">", "p2", "p5", "p0", " ", "m", "[", "]", "h", "r", "n", "?", "w", "f", "0",
+  "u",
 ]
 
 test "no keys can break the game or its screen" (chapter: Chapter, choices: [u8; 24]) {
@@ -345,13 +338,13 @@ test "the keys do the same on a terminal that's too small" (
 
 test "q and Ctrl-C quit while the months are running" {
   var app = playing(), session = ui.Session.new((80, 24))
-  session.send_keys(each("yq", "y\x03"))
-  _ = session.render((edit provider) => with ui.View = edit provider { show(edit app) })
+  session.send_keys(each("yq", "y{ctrl_c}"))
+  _ = render(edit session, edit app)
   expect session.has_quit()
 }
 
 test "a terminal that cuts Manuaba's reason short says that it's too small" {
   var app = playing()
-  screen = press(edit app, "{whole_year}\t\t\t\t\t", (60, 18))
+  screen = press(edit app, "{to_next_year}\t\t\t\t\t", (60, 18))
   expect screen.contains("Manuaba  8 fields") and screen.contains("Needs 80 by 24")
 }

@@ -3,8 +3,9 @@ import ./app { App }
 import ./chapter { Chapter }
 import ./layers { Lens }
 import ./model { best_neighbor }
+import ./player { press }
 import ./priest { every_month, finished }
-import ./screens { note, panel_words, press, row_of, squeezed }
+import ./screens { note, panel_words, row_of, squeezed }
 
 // The reason as a sentence, as the end of a row in a report, and as a note on the map.
 data Explanation { sentence: Text, in_report: Text, on_map: Text = "" }
