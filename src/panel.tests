@@ -5,7 +5,7 @@ import ./layers { Lens }
 import ./model { stages, tenths_west, water_at, water_needed, water_taken }
 import ./player { pick, playing, press, to_next_year }
 import ./priest { every_month, finished, some_months }
-import ./screens { panel_rows, panel_words, squeezed }
+import ./screens { column_of, cut_columns, panel_rows, panel_words, squeezed }
 
 fn marks(calendar: Calendar) -> Text {
   stages(calendar).replace("f", "≈").replace("g", ",").replace("h", "\"").replace("r", "¥")
@@ -144,10 +144,8 @@ test "the months stand over the calendars in the Ayung's tenth year" {
 fn under_months(screen: Str) -> List<Text> {
   rows = panel_rows(screen)
   ruler = rows.first_where(row => row.contains("JFMAMJJASOND")) else panic("there are no months")
-  january = ruler.cut_text("JFMAMJJASOND").0.char_count()
-  rows
-    .filter(row => row.contains("≈"))
-    .map(row => row.char_list()[january..].first_items(12).map(c => "{c}").join(""))
+  january = column_of(ruler, "JFMAMJJASOND")
+  rows.filter(row => row.contains("≈")).map(row => cut_columns(row, january, january + 12))
 }
 
 test "each month's letter stands over what was grown in that month, in this year and past ones" {

@@ -4,7 +4,7 @@ import ./chapter { Chapter }
 import ./model
 import ./player { pick, playing, press, to_next_year }
 import ./priest { every_month, some_months }
-import ./screens { expect_outcome, row_of, squeezed }
+import ./screens { column_of, cut_columns, expect_outcome, row_of, squeezed }
 
 test "a digit pledges the calendar beside it, for the year that the dialog names" {
   (choice, months) = (each(0..5), each(0, 1, 11, 12))
@@ -79,8 +79,8 @@ test "the heading has a star for each village that can still be persuaded, in ev
 fn prospects(screen: Str) -> List<Text> {
   rows = screen.lines()
   last = rows.find_where(row => row.contains("0  Leave it")) else panic("there's no dialog")
-  start = rows[last].cut_text("0  Leave it").0.char_count() + choice_width
-  rows[last - 5..last + 1].map(row => squeezed(row.char_list()[start..79].map(c => "{c}").join("")))
+  start = column_of(rows[last], "0  Leave it") + choice_width
+  rows[last - 5..last + 1].map(row => squeezed(cut_columns(row, start, 79)))
 }
 
 test "Bedulu's choices have this year's harvests in January, and next year's after that" {

@@ -4,26 +4,19 @@ import ./chapter { Chapter }
 import ./model { outcome, tenths_west, water_needed, water_taken }
 import ./player { down, escape, left, playing, press, right, to_report, up }
 import ./priest { finish_year, some_months }
-import ./screens { expect_outcome, panel_words, row_of, squeezed }
+import ./screens { cut_columns, expect_outcome, panel_words, row_of, spaced_row_of, squeezed }
 
 // Tirta Empul's January is turned to 3, and its February to 5.
 const two_turns = "w>>>>{right}>>"
 
 // Returns the months under which a row of the grid has this mark.
 fn months_with(screen: Str, first_word: Str, mark: Str) -> Text {
-  [heading, row] = ["Weir", first_word].map(word => {
-    found =
-      screen.lines().first_where(text => text.words().first() == word) else panic("no such row")
-    found.pad_end(80).char_list().map(c => "{c}")
-  }) else panic("there are two rows")
-
+  (heading, row) = (spaced_row_of(screen, "Weir"), spaced_row_of(screen, first_word))
   var months = List<Text>()
   for column in 0..78 {
-    name = heading[column..column + 3].join("")
-    if month_names.any(month => month.starts_with(name))
-        and row[column..column + 3].join("").contains(mark) {
-      months.push(name)
-    }
+    name = cut_columns(heading, column, column + 3)
+    is_month = month_names.any(month => month[..3] == name)
+    if is_month and cut_columns(row, column, column + 3).contains(mark) { months.push(name) }
   }
 
   months.join(" ")

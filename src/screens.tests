@@ -4,17 +4,25 @@ import extra/tui { Color, Frame, Style }
 import ./game { Game }
 import ./layout { Layout }
 
+// Returns what a row has from the first column up to the end one. A row has no trailing spaces, so
+// that may be shorter than was asked for.
+pub fn cut_columns(row: Str, first: Size, end: Size) -> Text {
+  marks = row.char_list()
+  marks[min(first, marks.size)..min(end, marks.size)].map(mark => "{mark}").join("")
+}
+
+// Returns the column at which the text first begins in a row.
+pub fn column_of(row: Str, text: Str) -> Size {
+  (before, some(_)) = row.cut_text(text) else panic("the row has no such text")
+  before.char_count()
+}
+
 // Where the panel begins, on a screen of 80 columns.
 pub const panel_column = 51
 
-// Returns the rows of the panel beside the map.
+// Returns the rows of the panel beside the map, on a screen of 80 by 24.
 pub fn panel_rows(screen: Str) -> List<Text> {
-  screen.lines()[2..22].map(
-    row => row.char_list()
-      .last_items(max(row.char_count() - panel_column, 0))
-      .map(c => "{c}")
-      .join("")
-  )
+  screen.lines()[2..22].map(row => cut_columns(row, panel_column, 80))
 }
 
 // Returns the panel's words, with its line breaks as spaces.
@@ -23,11 +31,13 @@ pub fn panel_words(screen: Str) -> Text { squeezed(panel_rows(screen).join(" "))
 // Returns the words of a screen or a row, with one space between each.
 pub fn squeezed(text: Str) -> Text { text.words().list().join(" ") }
 
-// Returns the words of the first row that begins with this word.
-pub fn row_of(screen: Str, word: Str) -> Text {
-  row = screen.lines().first_where(row => row.words().first() == word) else panic("no such row")
-  squeezed(row)
+// Returns the first row that begins with this word, as it's laid out.
+pub fn spaced_row_of(screen: Str, word: Str) -> Text {
+  screen.lines().first_where(row => row.words().first() == word) else panic("no such row")
 }
+
+// Returns just the words of that row.
+pub fn row_of(screen: Str, word: Str) -> Text { squeezed(spaced_row_of(screen, word)) }
 
 // Returns the column and row at the center of a village's lowest terrace, on a screen of 80 by 24.
 fn terrace_center(game: Game, village: Size) -> (Int, Int) {
@@ -40,7 +50,7 @@ fn terrace_center(game: Game, village: Size) -> (Int, Int) {
 // Returns the middle of that terrace.
 pub fn terrace(screen: Str, game: Game, village: Size) -> Text {
   (column, row) = terrace_center(game, village)
-  screen.lines()[row].pad_end(80).char_list()[column - 4..column + 5].map(c => "{c}").join("")
+  cut_columns(screen.lines()[row], column - 4, column + 5)
 }
 
 // Returns the figures or the name that are written on that terrace.

@@ -4,7 +4,7 @@ import ./chapter { Chapter }
 import ./game { Game }
 import ./player { press }
 import ./priest { finish_year }
-import ./screens { squeezed }
+import ./screens { cut_columns, squeezed }
 import ./words
 
 const warning = "Needs 80 by 24"
@@ -48,11 +48,9 @@ test "neither the warning nor a failed save hides the other, on any page" {
   expect screen.contains("Not saved") and screen.contains(warning)
 }
 
-// Returns the words in the panel's columns, whatever the screen's width.
+// Returns the words in the panel's 29 columns, whatever the screen's width.
 fn right_edge(screen: Str, columns: Size) -> Text {
-  rows = screen.lines()
-    .map(row => row.pad_end(columns).char_list().last_items(29).map(c => "{c}").join(""))
-  squeezed(rows.join(" "))
+  squeezed(screen.lines().map(row => cut_columns(row, max(columns - 29, 0), columns)).join(" "))
 }
 
 type Columns = Int where 14 <= it <= 120
