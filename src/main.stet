@@ -99,7 +99,8 @@ fn play(folder: Path) -> ui.Ending {
   ending
 }
 
-fn main() -> u8 {
+// This is `pub` so that the tests in other files can run it.
+pub fn main() -> u8 {
   options = cli.read<Options>("terraces") catch e { return cli.report(e) }
   ending = play(save_folder(options)) catch e { return io.report(1, "terraces: {e}") }
   match ending {

@@ -1,36 +1,16 @@
-// These tests run the real main on a simulated machine, with a terminal and a disk.
+// These tests run the real main on a simulated machine.
 import json
-import extra/tui
 import server/scenarios {
-  CommandResult, HostProcess, becomes_true, main_host, read_file, remove_file, run_command,
-  set_disk_fault, start_command, write_file,
+  HostProcess, becomes_true, main_host, read_file, remove_file, run_command, set_disk_fault,
+  start_command, write_file,
 }
 import ./calendar { month_names }
+import ./machine { frame, on_machine, save_file, screen, start, type_until }
 import ./player { ctrl_c, escape, right, to_next_year, up }
 import ./screens { Cell, cells, expect_outcome, hue, row_of, shows, terrace_cells }
 
-const save_file = "saves/campaign.json"
-
-fn frame(game: HostProcess, columns: tui.Dimension = 80, rows: tui.Dimension = 24) -> tui.Frame {
-  var pane = tui.Pane.new(columns, rows, 0)
-  _ = pane.push(game.terminal_output().bytes)
-  pane.frame(0)
-}
-
-fn screen(game: HostProcess, columns: tui.Dimension = 80, rows: tui.Dimension = 24) -> Text {
-  frame(game, columns, rows).text()
-}
-
-// Types the keys, and waits for the screen to show the text.
-fn type_until(game: HostProcess, keys: Str, expected: Str) {
-  game.type_text(keys)
-  expect becomes_true(5s, () => screen(game).contains(expected))
-}
-
-fn start() -> HostProcess { start_command("--saves saves", has_terminal: true) }
-
 test "a campaign comes back as it was left, however the program ended" with scenarios {
-  scenarios.run(main, autostart: false, () => {
+  on_machine(() => {
     first = start()
     type_until(first, "", "Valley 1 of 3")
     type_until(first, "\r>>>y", "Year 1 in the Petanu")
@@ -51,7 +31,7 @@ test "a campaign comes back as it was left, however the program ended" with scen
 }
 
 test "each kind of move is saved by itself, as soon as it's made" with scenarios {
-  scenarios.run(main, autostart: false, () => {
+  on_machine(() => {
     var played = Game.new(:petanu)
     game = start()
     type_until(game, "\r>", "6▲4")
@@ -79,7 +59,7 @@ test "each kind of move is saved by itself, as soon as it's made" with scenarios
 }
 
 test "a plan lasts through a restart and New Year, until the valley is begun again" with scenarios {
-  scenarios.run(main, autostart: false, () => {
+  on_machine(() => {
     first = start()
     type_until(first, "\rw>>>>{right}>>\r   ", "April")
     first.type_text("q")
@@ -107,7 +87,7 @@ test "a plan lasts through a restart and New Year, until the valley is begun aga
 }
 
 test "taking back a month is saved, and taking back nothing isn't" with scenarios {
-  scenarios.run(main, autostart: false, () => {
+  on_machine(() => {
     game = start()
     type_until(game, "\r u", "January was taken back")
     expect read_file(save_file) == json.encode(Game.new(:petanu))
@@ -124,7 +104,7 @@ test "taking back a month is saved, and taking back nothing isn't" with scenario
 }
 
 test "only the months played since the program started can be taken back" with scenarios {
-  scenarios.run(main, autostart: false, () => {
+  on_machine(() => {
     first = start()
     type_until(first, "\r    u", "April was taken back")
     first.type_text("q")
@@ -142,7 +122,7 @@ test "only the months played since the program started can be taken back" with s
 }
 
 test "both years' pledges last through a restart in a January that was taken back" with scenarios {
-  scenarios.run(main, autostart: false, () => {
+  on_machine(() => {
     first = start()
     type_until(first, "\r\tp2 p3", "will plant Late in year 2")
     february = read_file(save_file)
@@ -160,7 +140,7 @@ test "both years' pledges last through a restart in a January that was taken bac
 }
 
 test "looking ahead neither makes a save nor changes one" with scenarios {
-  scenarios.run(main, autostart: false, () => {
+  on_machine(() => {
     // A save that's written again would lose its last newline.
     if each(false, true) { write_file(save_file, json.encode(Game.new(:petanu)) + "\n") }
     before = read_file(save_file)
@@ -175,7 +155,7 @@ test "looking ahead neither makes a save nor changes one" with scenarios {
 }
 
 test "q is a success, and Ctrl-C isn't" with scenarios {
-  scenarios.run(main, autostart: false, () => {
+  on_machine(() => {
     (key, code) = each(("q", 0), (ctrl_c, 130))
     game = start()
     type_until(game, "", "Valley 1 of 3")
@@ -185,7 +165,7 @@ test "q is a success, and Ctrl-C isn't" with scenarios {
 }
 
 test "a second copy can't play the same campaign" with scenarios {
-  scenarios.run(main, autostart: false, () => {
+  on_machine(() => {
     copies = [start(), start()]
     expect becomes_true(1s, () => copies.count(game => game.exit_code() == 1) == 1)
     for game in copies {
@@ -199,7 +179,7 @@ test "a second copy can't play the same campaign" with scenarios {
 }
 
 test "a save that can't be read is left alone" with scenarios {
-  scenarios.run(main, autostart: false, () => {
+  on_machine(() => {
     damaged = each("", "shopping list", `{"chapter":"oos"}`)
     write_file(save_file, damaged)
     game = start()
@@ -209,7 +189,7 @@ test "a save that can't be read is left alone" with scenarios {
 }
 
 test "a save with a harvest before any crop was ripe is left alone" with scenarios {
-  scenarios.run(main, autostart: false, () => {
+  on_machine(() => {
     var played = Game.new(:petanu)
     for _ in 0..13 { played.play_month() }
     edited = json.encode(played).replace(`"harvested":0`, `"harvested":200`)
@@ -222,7 +202,7 @@ test "a save with a harvest before any crop was ripe is left alone" with scenari
 }
 
 test "a campaign that's put in the folder during play isn't overwritten" with scenarios {
-  scenarios.run(main, autostart: false, () => {
+  on_machine(() => {
     game = start()
     type_until(game, "\r ", "February")
     other = json.encode(Game.new(:ayung))
@@ -239,7 +219,7 @@ test "a campaign that's put in the folder during play isn't overwritten" with sc
 fn copy_of_save() -> Text { read_file(save_file) else panic("nothing has been saved") }
 
 test "a backup that's restored just after starting the valley again is left alone" with scenarios {
-  scenarios.run(main, autostart: false, () => {
+  on_machine(() => {
     game = start()
     type_until(game, "\r{to_next_year}   ", "April, year 2")
     backup = copy_of_save()
@@ -255,7 +235,7 @@ test "a backup that's restored just after starting the valley again is left alon
 }
 
 test "a backup that's restored one move later is left alone, until it's deleted" with scenarios {
-  scenarios.run(main, autostart: false, () => {
+  on_machine(() => {
     (key, shown, next, last) = each((" ", "March", "April", "May"), ("<", "8▲2", "March", "April"))
     game = start()
     type_until(game, "\r ", "February")
@@ -275,7 +255,7 @@ test "a backup that's restored one move later is left alone, until it's deleted"
 }
 
 test "a copy of just what the game last saved doesn't count as a replacement" with scenarios {
-  scenarios.run(main, autostart: false, () => {
+  on_machine(() => {
     game = start()
     type_until(game, "\r ", "February")
     backup = copy_of_save()
@@ -306,7 +286,7 @@ fn start_small() -> HostProcess {
 }
 
 test "the warning comes and goes as the terminal is resized, with no key pressed" with scenarios {
-  scenarios.run(main, autostart: false, () => {
+  on_machine(() => {
     game = start_small()
     type_until_small(game, "\r ", "February")
 
@@ -320,7 +300,7 @@ test "the warning comes and goes as the terminal is resized, with no key pressed
 }
 
 test "a small terminal saves its moves, and says so if it can't" with scenarios {
-  scenarios.run(main, autostart: false, () => {
+  on_machine(() => {
     var played = Game.new(:petanu)
     game = start_small()
     type_until_small(game, "\r ", "February")
@@ -344,7 +324,7 @@ type Happening =
 test "a move is saved just when there's room and that erases nothing of anyone else's" (
   happenings: [Happening; 8],
 ) with scenarios {
-  scenarios.run(main, autostart: false, () => {
+  on_machine(() => {
     var played = Game.new(:petanu), theirs: Text? = none, is_full = false, is_saved = true
     var saves = List<Text>()  // The latest is first.
     game = start()
@@ -392,7 +372,7 @@ test "a move is saved just when there's room and that erases nothing of anyone e
 
 // A save can fail after its file is in place, and the game still has to know that file as its own.
 test "saving goes on once a failing disk has recovered, wherever it failed" with scenarios {
-  scenarios.run(main, autostart: false, () => {
+  on_machine(() => {
     var played = Game.new(:petanu)
     game = start()
     type_until(game, "\r ", "February")
@@ -410,7 +390,7 @@ test "saving goes on once a failing disk has recovered, wherever it failed" with
 }
 
 test "a full disk is reported, and the moves are saved once there's room" with scenarios {
-  scenarios.run(main, autostart: false, () => {
+  on_machine(() => {
     game = start()
     type_until(game, "\r ", "February")
     main_host().edit_disk((edit disk) => disk.free_bytes = 0)
@@ -429,7 +409,7 @@ test "a full disk is reported, and the moves are saved once there's room" with s
 }
 
 test "a crash or a failing disk leaves a month that was really played" with scenarios {
-  scenarios.run(main, autostart: false, () => {
+  on_machine(() => {
     var played = Game.new(:petanu), saves = List<Text>()
     for _ in 0..3 {
       played.play_month()
@@ -448,14 +428,14 @@ test "a crash or a failing disk leaves a month that was really played" with scen
 }
 
 test "the campaign is kept under the home folder unless another is named" with scenarios {
-  scenarios.run(main, autostart: false, settings: ["HOME=/home/ayu"], () => {
+  on_machine(settings: ["HOME=/home/ayu"], () => {
     type_until(start_command("", has_terminal: true), "\r ", "February")
     expect read_file("/home/ayu/.local/share/terraces/campaign.json") is not none
   })
 }
 
 test "it says so if there's no terminal" with scenarios {
-  scenarios.run(main, autostart: false, () => {
+  on_machine(() => {
     outcome = run_command("--saves saves")
     expect outcome.exit_code == 1 and outcome.stderr.contains("can't use the terminal")
   })
@@ -471,7 +451,7 @@ fn terrace_of(game: HostProcess, name: Str) -> List<Cell> {
 
 test "with 16 colors, the marks can be seen in the picture, on the map and in the legend"
     with scenarios {
-  scenarios.run(main, autostart: false, settings: [each("TERM=xterm", "TERM=linux")], () => {
+  on_machine(settings: [each("TERM=xterm", "TERM=linux")], () => {
     game = start()
     type_until(game, "", "Valley 1 of 3")
     picture = cells(frame(game))[13..].join([])
@@ -487,7 +467,7 @@ test "with 16 colors, the marks can be seen in the picture, on the map and in th
 
 test "with 16 colors, a warning stands out from fallow fields, and pests can be seen"
     with scenarios {
-  scenarios.run(main, autostart: false, settings: [each("TERM=xterm", "TERM=linux")], () => {
+  on_machine(settings: [each("TERM=xterm", "TERM=linux")], () => {
     game = start()
     type_until(game, "\r    ", "May, year 1")
     for name in ["Sebatu", "Bedulu"] {
