@@ -1,13 +1,17 @@
-// What can be seen once a terminal has rounded each color to one that it has.
+// What can be seen with 16 colors, 256 or more, once a terminal has rounded each color to one that
+// it has. layers.tests tries every shade of the maps' scales.
 import colors { ColorSupport }
 import extra/tui { Color }
+import server/scenarios { HostProcess }
 import ./app { App }
 import ./calendar { Stage }
 import ./chapter { Chapter }
+import ./game { Game }
 import ./layers { Layer, Lens }
+import ./machine { frame, on_machine, start, type_until }
 import ./player { frame_after, playing, to_report }
 import ./priest { finished, some_months }
-import ./screens { Cell, as_shown, hue, panel_column, terrace_cells }
+import ./screens { Cell, as_shown, cells, hue, panel_column, shows, terrace_cells }
 
 // Returns the screen as a terminal with these colors would show it.
 fn seen(take app: App, support: ColorSupport, size: (Int, Int) = (80, 24)) -> List<List<Cell>> {
@@ -84,4 +88,46 @@ test "with 16 colors, no two stages share their colors, and none has the warning
   }
 
   expect Stage.all.all(stage => stages.values().has(stage))
+}
+
+const stage_marks: [Char; 5] = ['≈', ',', '"', '¥', '.']
+
+// Returns a terrace in the Petanu, in the colors that the terminal was sent.
+fn terrace_of(game: HostProcess, name: Str) -> List<Cell> {
+  petanu = Game.new(:petanu)
+  terrace_cells(cells(frame(game)), petanu, petanu.valley().village_named(name))
+}
+
+test "with 16 colors, the marks can be seen in the picture, on the map and in the legend"
+    with scenarios {
+  on_machine(settings: [each("TERM=xterm", "TERM=linux")], () => {
+    game = start()
+    type_until(game, "", "Valley 1 of 3")
+    picture = cells(frame(game))[13..].join([])
+    expect stage_marks.all(mark => shows(picture, mark))
+
+    type_until(game, "\r ", "February")
+    for name in ["Sebatu", "Pejeng", "Mas", "Bedulu"] { expect shows(terrace_of(game, name), ',') }
+    for name in ["Kedisan", "Pujung"] { expect shows(terrace_of(game, name), '.') }
+    legend = cells(frame(game))[22]
+    expect stage_marks.all(mark => shows(legend, mark))
+  })
+}
+
+test "with 16 colors, a warning stands out from fallow fields, and pests can be seen"
+    with scenarios {
+  on_machine(settings: [each("TERM=xterm", "TERM=linux")], () => {
+    game = start()
+    type_until(game, "\r    ", "May, year 1")
+    for name in ["Sebatu", "Bedulu"] {
+      terrace = terrace_of(game, name)
+      (field, warning) = (terrace[0], terrace[4])
+      expect (field.mark, warning.mark) == ('.', '*')
+      expect hue(field.style.background) != hue(warning.style.background)
+    }
+
+    type_until(game, "mm", "100% is a plague")
+    expect "*24%".char_list().all(mark => shows(terrace_of(game, "Sebatu"), mark))
+    expect "_10%".char_list().all(mark => shows(terrace_of(game, "Petulu"), mark))
+  })
 }

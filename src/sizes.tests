@@ -1,7 +1,10 @@
 // On a terminal of any size, the player sees everything or is told that it's too small.
+import json
+import server/scenarios { HostProcess, becomes_true, read_file, write_file }
 import ./app { App, Page }
 import ./chapter { Chapter }
 import ./game { Game }
+import ./machine { on_machine, save_file, screen, start, type_until }
 import ./player { press }
 import ./priest { finish_year }
 import ./screens { cut_columns, squeezed }
@@ -73,4 +76,47 @@ test "a village's whole reason is shown, or else the warning" (
   app.page = :history(1, at)
   history = press(edit app, "", (columns, rows))
   expect history.contains(warning) or squeezed(history).contains(words.why(game, 1, at))
+}
+
+// Types the keys on a terminal of 60 by 18, and waits for it to show the text and the warning.
+fn type_until_small(game: HostProcess, keys: Str, expected: Str) {
+  game.type_text(keys)
+  expect becomes_true(5s, () => {
+    shown = screen(game, 60, 18)
+    shown.contains(expected) and shown.contains("Needs 80 by 24")
+  })
+}
+
+fn start_small() -> HostProcess {
+  game = start()
+  game.resize(60, 18)
+  type_until_small(game, "", "Valley 1 of 3")
+  game
+}
+
+test "the warning comes and goes as the terminal is resized, with no key pressed" with scenarios {
+  on_machine(() => {
+    game = start_small()
+    type_until_small(game, "\r ", "February")
+
+    game.resize(80, 24)
+    type_until(game, "", "? help  q quit")
+    expect screen(game).contains("February") and not screen(game).contains("Needs 80 by 24")
+
+    game.resize(60, 18)
+    type_until_small(game, "", "February")
+  })
+}
+
+test "a small terminal saves its moves, and says so if it can't" with scenarios {
+  on_machine(() => {
+    var played = Game.new(:petanu)
+    game = start_small()
+    type_until_small(game, "\r ", "February")
+    played.play_month()
+    expect read_file(save_file) == json.encode(played)
+
+    write_file(save_file, "shopping list")
+    type_until_small(game, " ", "Not saved")
+  })
 }

@@ -1,7 +1,14 @@
-// Taking back months, as the player sees it.
+// Taking back months with `u`, as the player sees it, and through restarts. `Game.take_back` alone
+// is in game.tests, and model.tests takes months back among generated moves.
+import json
 import extra/term_ui as ui
+import server/scenarios { read_file, remove_file }
+import ./app { App }
+import ./calendar { Calendar }
 import ./chapter { Chapter }
-import ./game { replayed }
+import ./game { Game, replayed }
+import ./layers { Lens }
+import ./machine { on_machine, save_file, screen, start, type_until }
 import ./player { escape, left, playing, press, render, to_next_year, to_report }
 import ./priest
 import ./screens { expect_outcome, panel_words, row_of, squeezed }
@@ -134,4 +141,57 @@ test "u stops the months from running, and takes back the last" {
 test "the help gives u" {
   var app = playing(picked: "Bedulu")
   expect squeezed(press(edit app, "?")).contains("u Take back a month")
+}
+
+test "taking back a month is saved, and taking back nothing isn't" with scenarios {
+  on_machine(() => {
+    game = start()
+    type_until(game, "\r u", "January was taken back")
+    expect read_file(save_file) == json.encode(Game.new(:petanu))
+    if each(false, true) {
+      type_until(game, to_next_year.repeat(3), "start the Petanu again")
+    }
+
+    // A save that's written again would come back.
+    remove_file(save_file)
+    type_until(game, "u", "nothing to take back")
+    game.type_text("q")
+    expect game.wait_for_exit(1s) == 0 and read_file(save_file) is none
+  })
+}
+
+test "only the months played since the program started can be taken back" with scenarios {
+  on_machine(() => {
+    first = start()
+    type_until(first, "\r    u", "April was taken back")
+    first.type_text("q")
+    expect first.wait_for_exit(1s) == 0
+
+    game = start()
+    type_until(game, "", "April, year 1")
+    type_until(game, "u", "nothing to take back: last month was played in an earlier sitting.")
+    expect screen(game).contains("April, year 1")
+    type_until(game, "  wufu?u\r" + "\t".repeat(9) + "pu", "Persuade Bedulu")
+    type_until(game, "p", "June, year 1")
+    type_until(game, "uuu", "nothing to take back")
+    expect screen(game).contains("April, year 1")
+  })
+}
+
+test "both years' pledges last through a restart in a January that was taken back" with scenarios {
+  on_machine(() => {
+    first = start()
+    type_until(first, "\r\tp2 p3", "will plant Late in year 2")
+    february = read_file(save_file)
+    type_until(first, "u", "January was taken back")
+    first.signal(:kill)
+    expect first.wait_for_exit(1s) is not none
+
+    game = start()
+    type_until(game, "\t", "Sebatu  12 fields")
+    expect screen(game).contains("January, year 1")
+    expect screen(game).contains("★M") and screen(game).contains("Pledged Late next year")
+    type_until(game, " ", "February")
+    expect read_file(save_file) == february
+  })
 }
