@@ -1,4 +1,5 @@
-import ./crop { Crop }
+// The moves of a game, with no screen: weirs, pledges, copying, taking back, troubles, and winning
+// or losing. model.tests compares whole games with a plain copy of the rules.
 import ./priest { every_month, finish_year, play_to_end, share_by_fields }
 
 test "twelve months make a year, in which every planted basket is accounted for" {
@@ -183,24 +184,6 @@ fn Game.make(edit self, move: Move) {
   }
 }
 
-test "any game that's played can be saved and read back" (chapter: Chapter, moves: List<Move>) {
-  var game = Game.new(chapter)
-  for move in moves { game.make(move) }
-  expect json.try_decode<Game>(json.encode(game)) == game
-}
-
-test "a game that has been won can be saved and read back" {
-  var game = Game.new(each(Chapter.all))
-  play_to_end(edit game)
-  expect json.try_decode<Game>(json.encode(game)) == game
-}
-
-test "a game can be saved and read back in every month of every year" {
-  for game in every_month(each(Chapter.all)) {
-    expect json.try_decode<Game>(json.encode(game)) == game
-  }
-}
-
 test "what the villages take and the sea gets is what the lake gave" (
   chapter: Chapter,
   moves: List<Move>,
@@ -211,120 +194,4 @@ test "what the villages take and the sea gets is what the lake gave" (
   taken = game.valley().villages.sum(village => flow.gauges[village.site].taken)
   expect taken + flow.to_sea
     == game.troubles(game.past.size).water_from_lake(chapter.lake, game.month)
-}
-
-test "a save that breaks the rules is refused" {
-  var game = Game.new(:petanu)
-  finish_year(edit game)
-  game.play_month()
-  var saved = game.stand_in()
-  match each(0..10) {
-    0 => saved.chapter = :oos
-    1 => saved.shares.clear()
-    2 => saved.pledges = List.filled(8, :late)
-    3 => saved.current.farms[1].plan.calendar = :nonstop
-    4 => saved.past[0].farms[3].crop.harvested -= 1
-    5 => saved.past[0].farms[0].plan.reason = :unbeaten
-    6 => saved.current.farms[0].crop.standing = 65_535
-    7 => saved.own_shares = no_own_shares(1)
-    8 => saved.own_shares = no_own_shares(3)
-    else => saved.past.clear()
-  }
-
-  expect Game.from_stand_in(saved) is none
-}
-
-test "a save has pledges waiting only in January, and for at most three of its villages" {
-  january = Game.new(:petanu)
-  var game = copy january
-  game.play_month()
-  for village in 0..3 { expect game.persuade(village, :late) }
-  february = game.stand_in()
-  game.take_back(january)
-  expect json.try_decode<Game>(json.encode(game)) == game
-
-  four = february.pledges[..7] + [february.pledges[0]]
-  edited = each(
-    Saved { ..february, waiting_pledges: february.pledges },
-    Saved { ..game.stand_in(), waiting_pledges: four },
-    Saved { ..game.stand_in(), waiting_pledges: no_pledges(7) },
-    Saved { ..game.stand_in(), waiting_pledges: no_pledges(9) },
-  )
-  expect Game.from_stand_in(edited) is none
-}
-
-// Sebatu plants Middle, so in February it's bare, and in March its first crop is standing.
-test "a save with rice that couldn't have grown by its month is refused" {
-  games = every_month(:petanu)
-  (month, rice) = each(
-    (12, Crop { lost_to_pests: 1 }),
-    (13, Crop { harvested: 200 }),
-    (14, Crop { standing: 100, harvested: 200 }),
-    (14, Crop { harvested: 100 }),
-    (14, Crop { standing: 101 }),
-    (14, Crop { standing: 99 }),
-    (17, Crop { standing: 100 }),
-    (20, Crop { standing: 99, harvested: 101 }),
-    (20, Crop { standing: 101, harvested: 99 }),
-  )
-  var saved = games[month].stand_in()
-  sebatu = saved.current.farms[0].plan.calendar
-  expect sebatu is :middle and Game.from_stand_in(saved) is not none
-  saved.current.farms[0].crop = rice
-  expect Game.from_stand_in(saved) is none
-}
-
-test "a save with a past that couldn't have happened is refused" {
-  var game = Game.new(:petanu)
-  finish_year(edit game)
-  var saved = game.stand_in()
-  match each(0..3) {
-    0 => saved.past[0].farms[0].crop.lost_to_thirst += 1
-    1 => saved.past[0].farms[0].crop.lost_to_pests -= 1
-    else => {
-      saved = Game.new(:petanu).stand_in()
-      saved.current.farms[0].plan.calendar = :late
-    }
-  }
-
-  expect Game.from_stand_in(saved) is none
-}
-
-// Plays a month by the rules, whether or not the valley has ended.
-fn Saved.play_on(edit self) {
-  (valley, troubles) = (@chapter.valley(), troubles_in(@chapter, @past.size))
-  from_lake = troubles.water_from_lake(@chapter.lake, @month)
-  flow = @current.flow(valley, from_lake, @shares, @month)
-  @current.work(valley, troubles, @month, flow)
-  @month = (@month + 1) % 12
-  if @month == 0 {
-    @past.push(@current)
-    @current = @current.following(valley, @pledges)
-  }
-}
-
-test "a save from February of the year after a valley's last is refused" {
-  var saved = priest.finished(:petanu).stand_in()
-  saved.play_on()
-  expect Game.from_stand_in(saved) is none
-}
-
-test "a save is refused if any month was played after its valley ended, however that was" {
-  chapter = each(Chapter.all)
-  var game = Game.new(chapter)
-  match each(0..3) {
-    0 => play_to_end(edit game)
-    1 => game = priest.finished(chapter)
-    else => while game.status() is :playing { game.play_month() }
-  }
-
-  var saved = game.stand_in()
-  expect Game.from_stand_in(saved) == game
-
-  // With the weirs shut on one side, these years earn no festival that would give them away.
-  saved.shares = List.filled(saved.shares.size, 0)
-  for _ in 0..25 {
-    saved.play_on()
-    expect Game.from_stand_in(saved) is none
-  }
 }

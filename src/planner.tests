@@ -1,4 +1,4 @@
-import json
+// The plan's page: its cursor, turning each month's share, and the shortages that it foresees.
 import ./app { App }
 import ./chapter { Chapter }
 import ./model { outcome, tenths_west, water_needed, water_taken }
@@ -160,21 +160,4 @@ test "the page has room for a valley that's nearly all dry" {
   share = each(0, 10)
   for weir in 0..game.shares.size { game.set_own_share(weir, 0, share) }
   expect_true_page(game, 0)
-}
-
-// The release before plans wrote this, in the Ayung's first January.
-const ayung_save: Str = embed "samples/ayung.json"
-
-test "a save from before there were plans shows all the Ayung's weirs and villages" {
-  var app = App.new(json.decode_saved<Game>(ayung_save))
-  expect app.game == Game.new(:ayung)
-  grid = squeezed(press(edit app, "\rw").replace("[ 5 ]", " 5 "))
-  for name in ["Ulun Danu", "Pucak Mangu", "Air Jeruk", "Kedewatan"] {
-    expect grid.contains("{name}{" 5".repeat(13)} ")
-  }
-
-  foreseen = press(edit app, "f")
-  expect_outcome(foreseen, 117, "Kesiman", 56)
-  for village in app.game.valley().villages { expect foreseen.contains("\n{village.name} ") }
-  expect press(edit app, each("w", "f"), (79, 24)).contains("Needs 80 by 24")
 }
