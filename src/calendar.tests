@@ -1,3 +1,5 @@
+// What each calendar's fields do in each month.
+
 fn pattern(calendar: Calendar) -> Text {
   var letters = ""
   for month in 0..12 {

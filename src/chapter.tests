@@ -1,3 +1,4 @@
+// Each valley's river, neighbors and outbreaks are described soundly.
 import ./river
 
 test "every river runs downhill, and reaches each site by one way" {

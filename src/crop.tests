@@ -1,3 +1,5 @@
+// What thirst and pests take from one crop.
+
 // Grows one crop on ten fields, which get this percentage of the water that they need.
 fn grown(water_percent: Size, pests: Pests) -> Crop {
   var crop = Crop {}

@@ -1,3 +1,5 @@
+// Which neighbor a village copies, and how ties are broken.
+
 const own = Example { village: 0, calendar: :early, harvest: 150 }
 const stays = Plan { calendar: :early, reason: :unbeaten }
 

@@ -1,10 +1,32 @@
+// The pledge's dialog: its choices, the numbers beside them, and the notice that follows. The rules
+// of pledges, with no screen, are in game.tests.
 import ./app { App }
 import ./calendar { month_names }
 import ./chapter { Chapter }
 import ./model
-import ./player { pick, playing, press, to_next_year }
+import ./player { escape, pick, playing, press, screen_after, to_next_year }
 import ./priest { every_month, some_months }
 import ./screens { column_of, cut_columns, expect_outcome, row_of, squeezed }
+
+test "p offers the calendars, and a digit takes the village's pledge" {
+  expect screen_after("\tp").contains("Persuade Sebatu")
+  screen = screen_after("\tp3")
+  expect screen.contains("Sebatu L") and screen.contains("★L") and screen.contains("★★☆")
+  expect screen.contains("Sebatu will plant Late in year 1.")
+  expect screen_after("\tp3p0").contains("Sebatu E") and screen_after("\tp3p0").contains("★★★")
+  expect screen_after("\tp{escape}") == screen_after("\t")
+}
+
+test "a pledge after January is for the next year" {
+  screen = screen_after(" \tp3")
+  expect screen.contains("Sebatu E") and screen.contains("Pledged Late next year")
+}
+
+test "a fourth village refuses, and the notice goes at the next key" {
+  four = "\tp5\tp5\tp5\t\tp5"
+  expect screen_after(four).contains("Only 3 villages") and screen_after(four).contains("Manuaba M")
+  expect not screen_after("{four}\t").contains("Only 3 villages")
+}
 
 test "a digit pledges the calendar beside it, for the year that the dialog names" {
   (choice, months) = (each(0..5), each(0, 1, 11, 12))
@@ -41,38 +63,6 @@ test "the advice names just the months in which a calendar's rests begin and end
   name = month_names[month][..3]
   expect advice(calendar).contains("{name}-") == (rests[1] and not rests[0])
   expect advice(calendar).contains("-{name}") == (rests[1] and not rests[2])
-}
-
-test "the heading offers no persuasions once the last year has begun" {
-  var app = App { game: every_month(:petanu)[5 * 12 + 1] }
-  screen = press(edit app, "\tp")
-  expect screen.contains("There's no year left to plan.") and screen.contains("Persuasions ☆☆☆")
-}
-
-// Asks every village that hasn't pledged, and counts those that agree.
-fn villages_won_over(take game: Game) -> Int {
-  var app = App { game }, won_over = 0
-  for at in 0..app.game.pledges.size {
-    if app.game.pledges[at] is not none { continue }
-    app.selected = app.game.valley().villages[at].site
-    app.begin_persuading()
-    if app.page is :persuasion(village) { app.persuade(village, :late) }
-    won_over += Int(app.game.pledges[at] is not none)
-  }
-
-  won_over
-}
-
-test "the heading has a star for each village that can still be persuaded, in every month" {
-  chapter = each(Chapter.all)
-  var won = Game.new(chapter), lost = Game.new(chapter)
-  priest.play_to_end(edit won)
-  while lost.status() is :playing { lost.play_month() }
-  for game in every_month(chapter) + [won, lost] {
-    var app = App.new(game)
-    app.page = :map
-    expect press(edit app, "").lines()[0].count("★") == villages_won_over(game)
-  }
 }
 
 // Returns what the dialog has beside each of its six choices.

@@ -1,3 +1,4 @@
+// How pests breed, starve and spread between neighbors.
 import ./calendar { Calendar }
 
 // Returns the first village's pests after two neighbors have kept these calendars for three years.

@@ -54,3 +54,13 @@ pub fn screen_after(keys: Str) -> Text {
   var app = playing()
   press(edit app, keys)
 }
+
+const any_keys: List<Text> = [up, down, right, left, to_report] + [
+  "\t", "\r", "<", ">", "p2", "p5", "p0", " ", "m", "[", "]", "h", "r", "n", "?", "w", "f", "0",
+  "u",
+]
+
+// Turns generated numbers into keys, from among those that any page takes.
+pub fn keys_for(choices: [u8]) -> Text {
+  choices.map(choice => any_keys[choice % any_keys.size]).join("")
+}

@@ -1,8 +1,8 @@
-// Every number in the reports and the history, in every year of every valley.
+// The reports and the history: every number in every year of every valley, and their keys.
 import ./app { App }
 import ./chapter { Chapter }
 import ./model { outcome }
-import ./player { press }
+import ./player { down, left, playing, press, right, screen_after, to_next_year }
 import ./priest { every_month, finished }
 import ./screens { row_of, squeezed }
 
@@ -93,4 +93,26 @@ test "the newest report and the heading count the festivals, years and persuasio
     expect press(edit app, "r")
       .contains("You need {missing} more, and have {game.chapter.years - game.past.size} year")
   }
+}
+
+test "the history explains any harvest, and leads to its map" {
+  var app = playing()
+  _ = press(edit app, to_next_year.repeat(2))
+  first = copy app.game.past[0].farms[1].crop
+  screen = press(edit app, "h{left}{left}{down}")
+  expect screen.contains("[L {first.harvested}]")
+  expect screen.contains(
+    "Kedisan harvested {first.harvested} baskets a field. {words.losses(first)}."
+  )
+  expect press(edit app, "m").contains("Kedisan in year 1")
+  expect screen_after("h").contains("nothing to look back on")
+}
+
+test "the map, the history and the report open each other at the same year" {
+  var app = playing()
+  _ = press(edit app, "{to_next_year.repeat(2)}\t\t[[h")
+  expect app.page == :history(0, 1)
+  expect press(edit app, "r").contains("Year 1 in the Petanu")
+  _ = press(edit app, "{right}h")
+  expect app.page == :history(1, 0)
 }

@@ -1,3 +1,5 @@
+// How one month's water is taken and divided on its way to the sea.
+
 fn village(need: Size, next: Size) -> Stop { Stop { need, share: 10, west: next, east: next } }
 
 // A weir, with two villages on its west branch and one on its east.

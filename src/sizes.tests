@@ -5,7 +5,7 @@ import ./app { App, Page }
 import ./chapter { Chapter }
 import ./game { Game }
 import ./machine { on_machine, save_file, screen, start, type_until }
-import ./player { press }
+import ./player { keys_for, playing, press, to_next_year }
 import ./priest { finish_year }
 import ./screens { cut_columns, squeezed }
 import ./words
@@ -76,6 +76,64 @@ test "a village's whole reason is shown, or else the warning" (
   app.page = :history(1, at)
   history = press(edit app, "", (columns, rows))
   expect history.contains(warning) or squeezed(history).contains(words.why(game, 1, at))
+}
+
+test "a terminal that cuts Manuaba's reason short says that it's too small" {
+  var app = playing()
+  screen = press(edit app, "{to_next_year}\t\t\t\t\t", (60, 18))
+  expect screen.contains("Manuaba  8 fields") and screen.contains("Needs 80 by 24")
+}
+
+test "a screen of any size can be drawn" {
+  var app = playing(each(Chapter.all))
+  size = (each(0, 1, 9, 31, 45), each(0, 1, 5, 12))
+  expect press(edit app, "g?\rw>f\r\tp1{to_next_year}h\rr\r[mmn", size) succeeds
+}
+
+test "the keys do the same on a terminal that's too small" (
+  choices: [u8; 24],
+  columns: u8,
+  rows: u8,
+) {
+  var small = playing(), large = playing()
+  keys = keys_for(choices)
+  _ = press(edit small, keys, (columns % 80, rows % 24))
+  _ = press(edit large, keys)
+  expect small == large
+}
+
+test "the map and every panel fit on 80 by 24, in every year of every valley" {
+  for game in priest.every_month(each(Chapter.all)) {
+    // A weir's panel is longest in January, and a village's once it has pledged for next year.
+    if game.month > 1 { continue }
+    for selected, site in game.valley().sites {
+      if (site.place is :weir(_)) != (game.month == 0) { continue }
+      var app = App { game, selected }
+      if site.place is :village(at) { expect app.game.persuade(at, :nonstop) }
+      expect not press(edit app, "").contains("…")
+    }
+  }
+}
+
+test "the reports and history of a whole game fit on 80 by 24" {
+  var game = Game.new(each(Chapter.all))
+  if each(false, true) {
+    game = priest.finished(game.chapter)
+  } else {
+    priest.play_to_end(edit game)
+  }
+
+  var app = App.new(game)
+  for year in 0..app.game.past.size {
+    app.page = :report(year)
+    expect not press(edit app, "").contains("…")
+    for village in 0..app.game.pledges.size {
+      app.page = :history(year, village)
+      expect not press(edit app, "").contains("…")
+      app.open_past_map(year, village)
+      expect not press(edit app, "m").contains("…")
+    }
+  }
 }
 
 // Types the keys on a terminal of 60 by 18, and waits for it to show the text and the warning.

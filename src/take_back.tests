@@ -11,7 +11,7 @@ import ./layers { Lens }
 import ./machine { on_machine, save_file, screen, start, type_until }
 import ./player { escape, left, playing, press, render, to_next_year, to_report }
 import ./priest
-import ./screens { expect_outcome, panel_words, row_of, squeezed }
+import ./screens { expect_outcome, panel_words, row_of }
 
 test "u takes back January, and then has nothing to take back" {
   var app = playing(picked: "Bedulu")
@@ -136,11 +136,6 @@ test "u stops the months from running, and takes back the last" {
   }
 
   expect press(edit app, "u").contains("March was taken back.") and not app.is_running
-}
-
-test "the help gives u" {
-  var app = playing(picked: "Bedulu")
-  expect squeezed(press(edit app, "?")).contains("u Take back a month")
 }
 
 test "taking back a month is saved, and taking back nothing isn't" with scenarios {

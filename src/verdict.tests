@@ -1,3 +1,4 @@
+// The valley's average, its levy, and whether a year earns a festival.
 import ./chapter { Chapter }
 
 const goal = Goal { average: 165, poorest: 120, festivals: 1 }

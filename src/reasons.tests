@@ -1,9 +1,10 @@
 // Whom a village copied and why, wherever that's shown, in every year of every valley.
 import ./app { App }
 import ./chapter { Chapter }
+import ./game { Game }
 import ./layers { Lens }
 import ./model { best_neighbor }
-import ./player { press }
+import ./player { playing, press, to_next_year }
 import ./priest { every_month, finished }
 import ./screens { note, panel_words, row_of, squeezed }
 
@@ -99,6 +100,28 @@ test "a report says what each village plants next, and why" {
     for at, village in game.valley().villages {
       letter = game.past[year].farms[at].plan.calendar.title[..1]
       expect row_of(screen, village.name).ends_with(" {letter} {explain(game, year, at).in_report}")
+    }
+  }
+}
+
+test "every village says whom it copied, with the harvests that it compared" {
+  var app = playing(each(Chapter.all))
+  _ = press(edit app, to_next_year)
+  villages = copy app.game.valley().villages
+  harvests = app.game.past[0].farms.map(farm => farm.crop.harvested)
+  for at, village in villages {
+    app.selected = village.site
+    shown = panel_words(press(edit app, ""))
+    best = village.neighbors.map(other => harvests[other]).max() else 0
+    if best > harvests[at] {
+      expect village.neighbors.any(
+        other => harvests[other] == best
+          and shown.contains(
+            "{villages[other].name}, its best neighbor in year 1: {best} a field to its own {harvests[at]}."
+          )
+      )
+    } else {
+      expect shown.contains("no neighbor beat its {harvests[at]} a field.")
     }
   }
 }
