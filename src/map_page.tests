@@ -118,3 +118,13 @@ test "[ and ] show the maps of past years, and stop at both ends" {
   expect press(edit app, "]mmm").contains("=Manuaba")
   expect press(edit app, "]]") == now
 }
+
+test "a weir has no panel in a past year, and turning it returns to the current map" {
+  var app = playing()
+  expect panel_words(press(edit app, "{to_next_year}["))
+    == "Pick a village to see how it fared in year 1."
+
+  screen = press(edit app, ">")
+  expect screen.contains("January, year 2") and screen.lines()[22].starts_with("Fields")
+  expect screen.contains("6▲4") and app.game.shares == [6, 5]
+}

@@ -1,5 +1,5 @@
-// What can be seen with 16 colors, 256 or more, once a terminal has rounded each color to one that
-// it has. layers.tests tries every shade of the maps' scales.
+// What can be seen with no colors, 16, 256 or more, once a terminal has rounded each color to one
+// that it has. layers.tests tries every shade of the maps' scales.
 import colors { ColorSupport }
 import extra/tui { Color }
 import server/scenarios { HostProcess }
@@ -129,5 +129,22 @@ test "with 16 colors, a warning stands out from fallow fields, and pests can be 
     type_until(game, "mm", "100% is a plague")
     expect "*24%".char_list().all(mark => shows(terrace_of(game, "Sebatu"), mark))
     expect "_10%".char_list().all(mark => shows(terrace_of(game, "Petulu"), mark))
+  })
+}
+
+test "with no colors, the Water map shows a shortage by blank terraces" with scenarios {
+  on_machine(settings: ["NO_COLOR=1"], () => {
+    game = start()
+    type_until(game, "\rm", "water taken this month")
+    for (name, marks) in [
+      ("Pejeng", "  45/48  "),
+      ("Bedulu", "  0/48   "),
+      ("Sebatu", "≈≈≈48≈≈≈≈"),
+      ("Kedisan", "____┃____"),
+    ] {
+      shown = terrace_of(game, name)
+      expect shown.map(cell => "{cell.mark}").join("") == marks
+      expect shown.all(cell => cell.style.color is :usual and cell.style.background is :usual)
+    }
   })
 }

@@ -1,6 +1,8 @@
 // The plan's page: its cursor, turning each month's share, and the shortages that it foresees.
+import server/scenarios { read_file, remove_file }
 import ./app { App }
 import ./chapter { Chapter }
+import ./machine { on_machine, save_file, screen, start, type_until }
 import ./model { outcome, tenths_west, water_needed, water_taken }
 import ./player { down, escape, left, playing, press, right, to_report, up }
 import ./priest { finish_year, some_months }
@@ -106,6 +108,24 @@ test "the cursor stops at the edges, and turns only the cell that it's on" {
   expect row_of(screen, "Gunung") == "Gunung Kawi" + " 5".repeat(12) + " [ 4*]"
   expect row_of(press(edit app, (up + left).repeat(15)), "Tirta")
     == "Tirta Empul [ 7 ]" + " 7".repeat(12)
+}
+
+test "the cursor comes back from the grid's edges, and moving it turns and saves nothing"
+    with scenarios {
+  on_machine(() => {
+    game = start()
+    type_until(game, "\rw{right.repeat(11)}>>>", "[ 4*]")
+
+    // A save that's written again would come back.
+    remove_file(save_file)
+    type_until(game, "{right}{right}{down}{down}{right}", "[ 5 ]")
+    type_until(game, left.repeat(14) + up.repeat(2) + right.repeat(12), "[ 4*]")
+    expect row_of(screen(game), "Tirta") == "Tirta Empul" + " 7".repeat(12) + " [ 4*]"
+    expect row_of(screen(game), "Gunung") == "Gunung Kawi" + " 5".repeat(13)
+
+    game.type_text("q")
+    expect game.wait_for_exit(1s) == 0 and read_file(save_file) is none
+  })
 }
 
 // Reads the whole page, with the cursor on one month, and expects what the model says.

@@ -116,3 +116,12 @@ test "the map, the history and the report open each other at the same year" {
   _ = press(edit app, "{right}h")
   expect app.page == :history(1, 0)
 }
+
+test "the arrows stop at the ends of the history and the reports" {
+  var app = playing()
+  history = press(edit app, "{to_next_year.repeat(2)}h{down.repeat(10)}{right}{right}")
+  expect row_of(history, "Bedulu") == "Bedulu E 39 [R 93]"
+  expect history.contains("Bedulu harvested 93 baskets a field. Thirst took 59, pests 48.")
+  expect press(edit app, "r{right}").starts_with("Year 2 in the Petanu")
+  expect press(edit app, "{left}{left}").starts_with("Year 1 in the Petanu")
+}
