@@ -4,8 +4,8 @@ import ./chapter { Chapter }
 import ./crop { full_crop }
 import ./game { Game, pledges_a_year }
 import ./palette { faint, run, strong }
-import ./panel { line }
 import ./troubles { fertilized_crop, levy_per_village }
+import ./widgets { line }
 
 fn story(chapter: Chapter) -> Text {
   match chapter {

@@ -97,3 +97,11 @@ pub fn letter(calendar: Calendar) -> Text { calendar.title[..1] }
 pub fn badge(calendar: Calendar) -> Run {
   run(letter(calendar), black.on(calendar_color(calendar)))
 }
+
+// A calendar's twelve months, as its terraces would look.
+pub fn strip(calendar: Calendar) -> List<Run> {
+  List.filled_by(12, month => {
+    paint = stage_paint(calendar.stage(month))
+    run(paint.mark, paint.style())
+  })
+}

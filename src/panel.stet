@@ -1,11 +1,12 @@
 // The panel beside the map, which describes the selected village or weir.
 import extra/term_ui as ui
 import extra/tui { Run }
-import ./calendar { Calendar, Month, month_names }
+import ./calendar { Month, month_names }
 import ./game { Game }
 import ./palette { bad, faint, plain, run, strong }
 import ./pests
 import ./river { Flow, Gauge }
+import ./widgets { line }
 import ./words
 import ./year { Year }
 
@@ -20,16 +21,6 @@ pub fn show(game: Game, past_year: Size?, site: Size) {
     (:weir(at), none) => show_weir(game, at)
     (:weir(_), some(year)) => ui.text("Pick a village to see how it fared in year {year + 1}.")
   }
-}
-
-pub fn line(take runs: List<Run>) { ui.styled_text(runs, wraps: false) }
-
-// A calendar's twelve months, as its terraces would look.
-pub fn strip(calendar: Calendar) -> List<Run> {
-  List.filled_by(12, month => {
-    paint = palette.stage_paint(calendar.stage(month))
-    run(paint.mark, paint.style())
-  })
 }
 
 // The months over rows of `calendar_row`, with the one to be played, and a title for the harvests.
@@ -126,7 +117,7 @@ fn show_past_calendar(game: Game, record: Year, at: Size) {
 fn calendar_row(game: Game, year: Year, at: Size) -> List<Run> {
   calendar = year.farms[at].plan.calendar
   name = game.valley().villages[at].name.pad_end(name_width)
-  [run(name), palette.badge(calendar), run(" ")] + strip(calendar)
+  [run(name), palette.badge(calendar), run(" ")] + palette.strip(calendar)
 }
 
 // Marks the months to come in which a village will be short of water, if the plan stays as it is.

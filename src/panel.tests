@@ -1,5 +1,6 @@
 // Every number in the panel, against the game's records and the model's water.
 import ./app { App }
+import ./calendar { Calendar }
 import ./chapter { Chapter }
 import ./layers { Lens }
 import ./model { stages, tenths_west, water_at, water_needed, water_taken }

@@ -5,7 +5,7 @@ import ./calendar { Calendar }
 import ./forecast { Prospect }
 import ./game { Game, pledges_a_year }
 import ./palette { faint, good, run, strong, width }
-import ./panel { line, strip }
+import ./widgets { line }
 
 const choice_width = 49
 const figure_width = 8
@@ -37,7 +37,7 @@ pub fn show(game: Game, village: Size) {
     mark = if game.pledges[village] == calendar { "★" } else { " " }
     choice = [run("{at + 1} {mark}"), palette.badge(calendar), run(" {calendar.title.pad_end(8)}")]
     show_choice(
-      choice + strip(calendar) + [run("  {advice(calendar)}", faint)],
+      choice + palette.strip(calendar) + [run("  {advice(calendar)}", faint)],
       forecast.of_pledge(game, village, calendar),
     )
   }

@@ -5,8 +5,8 @@ import ./calendar { Month, month_names }
 import ./forecast
 import ./game { Game }
 import ./palette { bad, faint, plain, run, strong }
-import ./panel { line }
 import ./records
+import ./widgets { line }
 import ./words
 
 const name_width = 12

@@ -5,7 +5,7 @@ import extra/tui { Run, Style }
 import ./forecast
 import ./game { Game }
 import ./palette { bad, black, faint, good, plain, run, strong }
-import ./panel { line }
+import ./widgets { line }
 import ./words
 
 const name_width = 9

@@ -1,18 +1,20 @@
 // What the screen shows, and what each key does.
 import extra/term_ui as ui
 import extra/tui { Run }
-import ./app { App, Direction }
+import ./app { App }
 import ./calendar { Calendar, Month, month_names }
 import ./game { Game, pledges_a_year }
 import ./guide
+import ./keys { is_typed, key_line }
 import ./layers
 import ./map
-import ./palette { bad, faint, plain, run, strong, width }
-import ./panel { line }
+import ./palette { bad, faint, plain, run, strong }
+import ./panel
 import ./persuasion
 import ./planner
 import ./records
 import ./troubles { Troubles }
+import ./widgets { line, line_that_fits }
 import ./words
 
 // The smallest terminal that every page fits on.
@@ -48,13 +50,13 @@ fn show_current_page(edit app: App) {
     }
     :briefing => {
       show_briefing(app.game)
-      show_keys([("enter", "map"), ("?", "help"), ("q", "quit")])
-      if is_dismissed() { app.page = :map }
+      keys.show([("enter", "map"), ("?", "help"), ("q", "quit")])
+      if keys.closes_page() { app.page = :map }
     }
     :help => {
-      show_page(() => guide.show_help())
-      show_keys([("enter", "map"), ("q", "quit")])
-      if is_dismissed() { app.page = :map }
+      widgets.page(() => guide.show_help())
+      keys.show([("enter", "map"), ("q", "quit")])
+      if keys.closes_page() { app.page = :map }
     }
     :new_game => {
       show_valley(app)
@@ -65,8 +67,8 @@ fn show_current_page(edit app: App) {
       show_persuasion(edit app, village)
     }
     :plan(weir, month) => {
-      show_page(() => planner.show(app.game, weir, month))
-      show_keys([
+      widgets.page(() => planner.show(app.game, weir, month))
+      keys.show([
         ("enter", "map"),
         ("←↑↓→", "pick"),
         ("<>", "west/east"),
@@ -78,20 +80,20 @@ fn show_current_page(edit app: App) {
       handle_plan_keys(edit app, weir, month)
     }
     :forecast => {
-      show_page(() => records.show_forecast(app.game))
-      show_keys([("enter", "map"), ("w", "plan"), ("?", "help"), ("q", "quit")])
+      widgets.page(() => records.show_forecast(app.game))
+      keys.show([("enter", "map"), ("w", "plan"), ("?", "help"), ("q", "quit")])
       if is_typed('w') { app.open_plan() }
-      if is_dismissed() { app.page = :map }
+      if keys.closes_page() { app.page = :map }
     }
     :report(year) => {
-      show_page(() => records.show_report(app.game, year))
-      show_keys([("enter", "map"), ("←→", "years"), ("h", "history"), ("q", "quit")])
+      widgets.page(() => records.show_report(app.game, year))
+      keys.show([("enter", "map"), ("←→", "years"), ("h", "history"), ("q", "quit")])
       if is_typed('h') { app.page = :history(year, 0) }
       handle_record_keys(edit app)
     }
     :history(year, village) => {
-      show_page(() => records.show_history(app.game, year, village))
-      show_keys([
+      widgets.page(() => records.show_history(app.game, year, village))
+      keys.show([
         ("enter", "map"),
         ("←↑↓→", "pick"),
         ("m", "that year's map"),
@@ -134,10 +136,10 @@ fn show_valley(app: App) {
 
   line(if app.notice.is_empty() { layers.legend(app.lens) } else { [run(app.notice, strong)] })
   if app.game.status() is :playing {
-    show_map_keys()
+    line_that_fits(() => key_line(map_keys), () => key_line(brief_map_keys))
   } else {
     next = words.new_game(app.game)
-    show_keys([
+    keys.show([
       ("n", next),
       ("[]", "years"),
       ("m", "maps"),
@@ -174,13 +176,6 @@ const brief_map_keys: [(Str, Str); 9] = [
   ("q", "quit"),
 ]
 
-fn show_map_keys() {
-  ui.with_size(height: :fixed(1), (columns, _) => {
-    full = key_line(map_keys)
-    line(if width(full) <= columns { full } else { key_line(brief_map_keys) })
-  })
-}
-
 // A picture fills whatever room the words leave.
 fn show_briefing(game: Game) {
   ui.column(padding: (1, 0), () => guide.show_briefing(game))
@@ -203,11 +198,10 @@ fn show_heading(game: Game, past_year: Size?) {
     ),
   ])
 
-  ui.with_size(height: :fixed(1), (columns, _) => {
-    full = outlook(game, past_year, "Next year")
-    fits = width(full) <= columns
-    line(if fits { full } else { outlook(game, past_year, "Next") })
-  })
+  line_that_fits(
+    () => outlook(game, past_year, "Next year"),
+    () => outlook(game, past_year, "Next"),
+  )
 }
 
 // The troubles of the year on the map, and of the next if that's still to come.
@@ -233,24 +227,10 @@ fn announcement(game: Game, year: Size, title: Str) -> List<Run> {
   ]
 }
 
-fn show_page(content: fn()) { ui.column(height: :fill, content) }
-
-fn show_keys(keys: [(Str, Str)]) { line(key_line(keys)) }
-
-fn key_line(keys: [(Str, Str)]) -> List<Run> {
-  hints = keys.map(((key, action)) => {
-    var hint: List<Run> = [run(key, strong)]
-    if not action.is_empty() { hint.push(run(" {action}", faint)) }
-    hint
-  })
-
-  hints.join([run("  ", faint)])
-}
-
 fn handle_map_keys(edit app: App) {
-  if arrow() is some(direction) { app.move(direction) }
+  if keys.arrow() is some(direction) { app.move(direction) }
   if ui.is_pressed(:tab) { app.select_next() }
-  if turn() is some(tenths) { app.turn_weir(tenths) }
+  if keys.turn() is some(tenths) { app.turn_weir(tenths) }
   if is_typed('p') { app.begin_persuading() }
   if is_typed('w') { app.open_plan() }
   if is_typed('f') { app.open_forecast() }
@@ -267,17 +247,17 @@ fn handle_map_keys(edit app: App) {
 }
 
 fn handle_plan_keys(edit app: App, weir: Size, month: Month?) {
-  if arrow() is some(direction) { app.move_cursor(direction) }
-  if turn() is some(tenths) { app.turn_share(weir, month, tenths) }
+  if keys.arrow() is some(direction) { app.move_cursor(direction) }
+  if keys.turn() is some(tenths) { app.turn_share(weir, month, tenths) }
   if is_typed('0') and month is some(own) { app.game.set_own_share(weir, own, none) }
   if is_typed('f') { app.open_forecast() }
-  if is_dismissed() { app.page = :map }
+  if keys.closes_page() { app.page = :map }
 }
 
 // Space does nothing here, so that holding it down doesn't run past New Year.
 fn handle_record_keys(edit app: App) {
-  if arrow() is some(direction) { app.browse(direction) }
-  if is_dismissed() { app.page = :map }
+  if keys.arrow() is some(direction) { app.browse(direction) }
+  if keys.closes_page() { app.page = :map }
 }
 
 fn show_persuasion(edit app: App, village: Size) {
@@ -291,7 +271,7 @@ fn show_persuasion(edit app: App, village: Size) {
     }
 
     if is_typed('0') { app.persuade(village, none) }
-    if ui.is_pressed(:escape) or is_typed('p') or is_typed('q') { app.page = :map }
+    if keys.closes_dialog(opened_by: 'p') { app.page = :map }
   })
 }
 
@@ -299,27 +279,8 @@ fn confirm_new_game(edit app: App) {
   ui.dialog("new game", "New game", () => {
     ui.text("Do you want to {words.new_game(app.game)}? This game and its history will be gone.")
     ui.label("")
-    show_keys([("enter", "yes"), ("esc", "no")])
+    keys.show([("enter", "yes"), ("esc", "no")])
     if ui.is_pressed(:enter) { app.start_new_game() }
-    if ui.is_pressed(:escape) or is_typed('n') or is_typed('q') { app.page = :map }
+    if keys.closes_dialog(opened_by: 'n') { app.page = :map }
   })
-}
-
-fn is_dismissed() -> Bool { ui.is_pressed(:enter) or ui.is_pressed(:escape) }
-
-fn is_typed(key: Char) -> Bool { ui.is_pressed(:char(key)) }
-
-// Returns the tenths that a key sends west.
-fn turn() -> Int? {
-  if is_typed('<') or is_typed(',') { return 1 }
-  if is_typed('>') or is_typed('.') { return -1 }
-  none
-}
-
-fn arrow() -> Direction? {
-  if ui.is_pressed(:left) { return :left }
-  if ui.is_pressed(:right) { return :right }
-  if ui.is_pressed(:up) { return :up }
-  if ui.is_pressed(:down) { return :down }
-  none
 }
