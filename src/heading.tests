@@ -1,7 +1,6 @@
 // The two rows over the map: the persuasions that are left, and the troubles of each year.
 import ./app { App }
 import ./chapter { Chapter }
-import ./game { Game }
 import ./player { playing, press, screen_after, to_next_year }
 import ./priest { every_month }
 

@@ -1,8 +1,7 @@
 // The map's key line and its keys: picking a place, turning a weir, playing months, and changing
 // the map or its year. `p` is in persuasion.tests, `u` in take_back.tests and `n` in
 // new_game.tests.
-import extra/term_ui as ui
-import ./app { App, Direction }
+import ./app { Direction }
 import ./chapter { Chapter }
 import ./player { ctrl_c, playing, press, render, screen_after, to_next_year }
 import ./screens { panel_words, squeezed }
@@ -88,7 +87,7 @@ test "y plays the rest of the year, unless a key stops it" {
   for beat in 0..30 {
     if stops and beat == 4 { session.send_keys(" ") }
     _ = render(edit session, edit app)
-    if not stops or beat != 3 { session.advance(180ms) }
+    if not stops or beat != 3 { session.advance(running_month) }
   }
 
   expect (app.game.past.size, app.game.month) == if stops { (0, 3) } else { (1, 0) }

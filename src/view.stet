@@ -1,28 +1,18 @@
 // What the screen shows, and what each key does.
 import extra/term_ui as ui
-import extra/tui { Run }
 import ./app { App }
-import ./calendar { Calendar, Month, month_names }
-import ./game { Game, pledges_a_year }
+import ./calendar { Calendar, Month }
+import ./game { Game }
 import ./guide
-import ./keys { is_typed, key_line }
-import ./layers
+import ./keys { is_typed }
 import ./map
-import ./palette { bad, faint, plain, run, strong }
-import ./panel
+import ./map_page
 import ./persuasion
 import ./planner
 import ./records
-import ./troubles { Troubles }
-import ./widgets { line, line_that_fits }
+import ./warnings
+import ./widgets
 import ./words
-
-// The smallest terminal that every page fits on.
-const least_columns = 80
-const least_rows = 24
-
-const panel_columns = 29
-const running_month = 180ms
 
 // This runs again after every key or timer, so the state changes only inside a handler.
 pub fn show(edit app: App) {
@@ -35,7 +25,7 @@ pub fn show(edit app: App) {
 
   ui.with_size((columns, rows) => {
     show_current_page(edit app)
-    show_warnings(app, columns, rows)
+    warnings.show(app, columns, rows)
   })
 
   if is_typed('?') { app.page = :help }
@@ -44,10 +34,7 @@ pub fn show(edit app: App) {
 
 fn show_current_page(edit app: App) {
   match app.page {
-    :map => {
-      show_valley(app)
-      handle_map_keys(edit app)
-    }
+    :map => map_page.show(edit app)
     :briefing => {
       show_briefing(app.game)
       keys.show([("enter", "map"), ("?", "help"), ("q", "quit")])
@@ -59,11 +46,11 @@ fn show_current_page(edit app: App) {
       if keys.closes_page() { app.page = :map }
     }
     :new_game => {
-      show_valley(app)
+      map_page.show_without_handling_keys(app)
       confirm_new_game(edit app)
     }
     :persuasion(village) => {
-      show_valley(app)
+      map_page.show_without_handling_keys(app)
       show_persuasion(edit app, village)
     }
     :plan(weir, month) => {
@@ -107,143 +94,11 @@ fn show_current_page(edit app: App) {
   }
 }
 
-// These float over any page or dialog, at the top and the bottom so that neither hides the other.
-fn show_warnings(app: App, columns: Size, rows: Size) {
-  style = palette.white.on(palette.alarm)
-  if app.save_failure is some(reason) {
-    ui.overlay(:top_right, () => ui.label(" Not saved: {reason} ", style: style))
-  }
-
-  if columns < least_columns or rows < least_rows {
-    needs = "Needs {least_columns} by {least_rows}"
-    padded = " {needs} "
-    ui.overlay(
-      :bottom_right,
-      () => ui.text(if padded.size <= columns { padded } else { needs }, style: style),
-    )
-  }
-}
-
-fn show_valley(app: App) {
-  show_heading(app.game, app.lens.past_year)
-  ui.row(height: :fill, gap: 1, () => {
-    ui.canvas((edit frame) => map.draw(edit frame, app.game, app.lens, app.selected))
-    ui.column(
-      width: :fixed(panel_columns),
-      () => panel.show(app.game, app.lens.past_year, app.selected),
-    )
-  })
-
-  line(if app.notice.is_empty() { layers.legend(app.lens) } else { [run(app.notice, strong)] })
-  if app.game.status() is :playing {
-    line_that_fits(() => key_line(map_keys), () => key_line(brief_map_keys))
-  } else {
-    next = words.new_game(app.game)
-    keys.show([
-      ("n", next),
-      ("[]", "years"),
-      ("m", "maps"),
-      ("h", "history"),
-      ("?", "help"),
-      ("q", "quit"),
-    ])
-  }
-}
-
-const map_keys: [(Str, Str); 10] = [
-  ("←↑↓→", "pick"),
-  ("<>", "weir"),
-  ("w", "plan"),
-  ("f", "forecast"),
-  ("p", "persuade"),
-  ("space", "month"),
-  ("y", "year"),
-  ("m", "maps"),
-  ("?", "help"),
-  ("q", "quit"),
-]
-
-// The same keys, in 80 columns.
-const brief_map_keys: [(Str, Str); 9] = [
-  ("←↑↓→", ""),
-  ("<>", "weir"),
-  ("w", "plan"),
-  ("f", "forecast"),
-  ("p", "persuade"),
-  ("spc/y", "play"),
-  ("m", "map"),
-  ("?", "help"),
-  ("q", "quit"),
-]
-
 // A picture fills whatever room the words leave.
 fn show_briefing(game: Game) {
   ui.column(padding: (1, 0), () => guide.show_briefing(game))
   ui.label("")
   ui.canvas((edit frame) => map.draw_landscape(edit frame))
-}
-
-fn show_heading(game: Game, past_year: Size?) {
-  date = past_year.map(year => "Looking back at year {year + 1}")
-    else "{month_names[game.month]}, year {game.past.size + 1}"
-  persuasions = if game.has_year_to_plan() { game.pledges_left() } else { 0 }
-  line([
-    run("{game.chapter.title} valley", strong),
-    run("  {date} of {game.chapter.years}"),
-    run("  Persuasions ", faint),
-    run("★".repeat(persuasions) + "☆".repeat(pledges_a_year - persuasions)),
-    run("  Festivals ", faint),
-    run(
-      "●".repeat(game.festivals()) + "○".repeat(game.chapter.goal().festivals - game.festivals())
-    ),
-  ])
-
-  line_that_fits(
-    () => outlook(game, past_year, "Next year"),
-    () => outlook(game, past_year, "Next"),
-  )
-}
-
-// The troubles of the year on the map, and of the next if that's still to come.
-fn outlook(game: Game, past_year: Size?, next_title: Str) -> List<Run> {
-  year = past_year else game.past.size
-  var runs = announcement(game, year, if past_year is none { "Now" } else { "Then" })
-  if game.troubles(year).quota > 0 {
-    runs.push(run(" (has {game.year(year).planting(:nonstop)})"))
-  }
-
-  if past_year is none and year + 1 < game.chapter.years {
-    runs += announcement(game, year + 1, "  {next_title}")
-  }
-
-  runs
-}
-
-fn announcement(game: Game, year: Size, title: Str) -> List<Run> {
-  troubles = game.troubles(year)
-  [
-    run("{title}: ", faint),
-    run(words.troubles(troubles), if troubles == Troubles {} { plain } else { bad }),
-  ]
-}
-
-fn handle_map_keys(edit app: App) {
-  if keys.arrow() is some(direction) { app.move(direction) }
-  if ui.is_pressed(:tab) { app.select_next() }
-  if keys.turn() is some(tenths) { app.turn_weir(tenths) }
-  if is_typed('p') { app.begin_persuading() }
-  if is_typed('w') { app.open_plan() }
-  if is_typed('f') { app.open_forecast() }
-  if is_typed('m') { app.next_layer() }
-  if is_typed('[') { app.look_at(app.shown_year() - 1) }
-  if is_typed(']') { app.look_at(app.shown_year() + 1) }
-  if is_typed('r') { app.open_report() }
-  if is_typed('h') { app.open_history() }
-  if is_typed('g') { app.page = :briefing }
-  if is_typed('n') { app.page = :new_game }
-  if is_typed('u') { app.take_back_month() }
-  if is_typed('y') { app.is_running = app.game.status() is :playing }
-  if is_typed(' ') or (app.is_running and ui.every("month", running_month)) { app.next_month() }
 }
 
 fn handle_plan_keys(edit app: App, weir: Size, month: Month?) {
