@@ -1,8 +1,11 @@
 // The pages that teach the game: a valley's briefing, and the help.
 import extra/term_ui as ui
+import ./app { App }
 import ./chapter { Chapter }
 import ./crop { full_crop }
-import ./game { Game, pledges_a_year }
+import ./game { pledges_a_year }
+import ./keys
+import ./map
 import ./palette { faint, run, strong }
 import ./troubles { fertilized_crop, levy_per_village }
 import ./widgets { line }
@@ -21,8 +24,17 @@ fn story(chapter: Chapter) -> Text {
   }
 }
 
-pub fn show_briefing(game: Game) {
-  chapter = game.chapter
+pub fn show_briefing(edit app: App) {
+  // A picture fills whatever room the words leave.
+  ui.column(padding: (1, 0), () => show_story_and_goal(app.game.chapter))
+  ui.label("")
+  ui.canvas((edit frame) => map.draw_landscape(edit frame))
+
+  keys.show([("enter", "map"), ("?", "help"), ("q", "quit")])
+  if keys.closes_page() { app.page = :map }
+}
+
+fn show_story_and_goal(chapter: Chapter) {
   goal = chapter.goal()
   line([
     run("Water for the Terraces", strong),
@@ -44,7 +56,14 @@ pub fn show_briefing(game: Game) {
   )
 }
 
-const keys: [(Str, Str); 11] = [
+pub fn show_help(edit app: App) {
+  widgets.page(() => show_keys_and_rules())
+
+  keys.show([("enter", "map"), ("q", "quit")])
+  if keys.closes_page() { app.page = :map }
+}
+
+const all_keys: [(Str, Str); 11] = [
   ("←↑↓→ Tab", "Pick a village or a weir ▲"),
   ("< >  , .", "Send more of a weir's water west or east"),
   ("w", "Plan each weir's months. There, 0 returns one to the usual share"),
@@ -58,8 +77,8 @@ const keys: [(Str, Str); 11] = [
   ("q", "Quit"),
 ]
 
-pub fn show_help() {
-  for (key, action) in keys { line([run(key.pad_end(10), strong), run(action)]) }
+fn show_keys_and_rules() {
+  for (key, action) in all_keys { line([run(key.pad_end(10), strong), run(action)]) }
   ui.label("")
   show_rule(
     "Rice",

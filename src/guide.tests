@@ -1,6 +1,5 @@
 // The briefing and the help.
-import ./app { App }
-import ./chapter { Chapter }
+import ./game { Game }
 import ./player { playing, press }
 import ./screens { squeezed }
 

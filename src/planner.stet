@@ -1,9 +1,11 @@
 // The page on which the player plans each weir's months, and sees what that would bring.
 import extra/term_ui as ui
 import extra/tui { Run, Style }
+import ./app { App }
 import ./calendar { Month, month_names }
 import ./forecast
 import ./game { Game }
+import ./keys { is_typed }
 import ./palette { bad, faint, plain, run, strong }
 import ./records
 import ./widgets { line }
@@ -17,7 +19,26 @@ const shortages_a_row = 4
 const shortage_width = 19
 
 // The cursor is at this weir and month, or on its usual share if there's no month.
-pub fn show(game: Game, weir: Size, month: Month?) {
+pub fn show(edit app: App, weir: Size, month: Month?) {
+  widgets.page(() => show_plan(app.game, weir, month))
+
+  keys.show([
+    ("enter", "map"),
+    ("←↑↓→", "pick"),
+    ("<>", "west/east"),
+    ("0", "usual"),
+    ("f", "forecast"),
+    ("?", "help"),
+    ("q", "quit"),
+  ])
+  if keys.arrow() is some(direction) { app.move_cursor(direction) }
+  if keys.turn() is some(tenths) { app.turn_share(weir, month, tenths) }
+  if is_typed('0') and month is some(own) { app.game.set_own_share(weir, own, none) }
+  if is_typed('f') { app.open_forecast() }
+  if keys.closes_page() { app.page = :map }
+}
+
+fn show_plan(game: Game, weir: Size, month: Month?) {
   line([run("Water plan", strong), run("  Tenths sent west. It repeats every year.", faint)])
   ui.label("")
   show_grid(game, weir, month)

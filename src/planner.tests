@@ -1,6 +1,5 @@
 // The plan's page: its cursor, turning each month's share, and the shortages that it foresees.
 import server/scenarios { read_file, remove_file }
-import ./app { App }
 import ./chapter { Chapter }
 import ./machine { on_machine, save_file, screen, start, type_until }
 import ./model { outcome, tenths_west, water_needed, water_taken }

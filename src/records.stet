@@ -2,8 +2,10 @@
 // harvest.
 import extra/term_ui as ui
 import extra/tui { Run, Style }
+import ./app { App }
 import ./forecast
 import ./game { Game }
+import ./keys { is_typed }
 import ./palette { bad, black, faint, good, plain, run, strong }
 import ./widgets { line }
 import ./words
@@ -14,13 +16,31 @@ fn harvest_cell(baskets: Int) -> Run {
   run("{baskets}".pad_start(4), black.on(palette.harvest_color(baskets)))
 }
 
-pub fn show_report(game: Game, year: Size) {
+// Space does nothing here, so that holding it down doesn't run past New Year.
+pub fn show_report(edit app: App, year: Size) {
+  widgets.page(() => show_past_year(app.game, year))
+
+  keys.show([("enter", "map"), ("←→", "years"), ("h", "history"), ("q", "quit")])
+  if is_typed('h') { app.page = :history(year, 0) }
+  if keys.arrow() is some(direction) { app.browse(direction) }
+  if keys.closes_page() { app.page = :map }
+}
+
+fn show_past_year(game: Game, year: Size) {
   show_title(game, year, "Year {year + 1} in the {game.chapter.title} valley")
   show_verdict(game, year, if year + 1 == game.past.size { words.standing(game) } else { "" })
   show_harvests(game, year)
 }
 
-pub fn show_forecast(game: Game) {
+pub fn show_forecast(edit app: App) {
+  widgets.page(() => show_foreseen_year(app.game))
+
+  keys.show([("enter", "map"), ("w", "plan"), ("?", "help"), ("q", "quit")])
+  if is_typed('w') { app.open_plan() }
+  if keys.closes_page() { app.page = :map }
+}
+
+fn show_foreseen_year(game: Game) {
   (year, ahead) = (game.past.size, forecast.year_end(game))
   show_title(game, year, "Forecast for year {year + 1} in the {game.chapter.title}")
   ui.label("If you change nothing more, the year ends with this report.", style: faint)
@@ -102,8 +122,24 @@ fn show_condition(baskets: Int, needed: Int, text: Str) {
   line([mark, run("{text}. "), run("It needs {needed}.", faint)])
 }
 
-// Shows every harvest, and explains the one of this village in this year.
-pub fn show_history(game: Game, year: Size, village: Size) {
+pub fn show_history(edit app: App, year: Size, village: Size) {
+  widgets.page(() => show_every_harvest(app.game, year, village))
+
+  keys.show([
+    ("enter", "map"),
+    ("←↑↓→", "pick"),
+    ("m", "that year's map"),
+    ("r", "its report"),
+    ("q", "quit"),
+  ])
+  if is_typed('m') { app.open_past_map(year, village) }
+  if is_typed('r') { app.page = :report(year) }
+  if keys.arrow() is some(direction) { app.browse(direction) }
+  if keys.closes_page() { app.page = :map }
+}
+
+// It also explains the one of this village in this year.
+fn show_every_harvest(game: Game, year: Size, village: Size) {
   villages = game.valley().villages
   years = game.past.size
   line(

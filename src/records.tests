@@ -1,5 +1,4 @@
 // The reports and the history: every number in every year of every valley, and their keys.
-import ./app { App }
 import ./chapter { Chapter }
 import ./model { outcome }
 import ./player { down, left, playing, press, right, screen_after, to_next_year }

@@ -1,17 +1,14 @@
 // What the screen shows, and what each key does.
 import extra/term_ui as ui
 import ./app { App }
-import ./calendar { Calendar, Month }
-import ./game { Game }
+import ./calendar { Calendar }
 import ./guide
 import ./keys { is_typed }
-import ./map
 import ./map_page
 import ./persuasion
 import ./planner
 import ./records
 import ./warnings
-import ./widgets
 import ./words
 
 // This runs again after every key or timer, so the state changes only inside a handler.
@@ -35,16 +32,8 @@ pub fn show(edit app: App) {
 fn show_current_page(edit app: App) {
   match app.page {
     :map => map_page.show(edit app)
-    :briefing => {
-      show_briefing(app.game)
-      keys.show([("enter", "map"), ("?", "help"), ("q", "quit")])
-      if keys.closes_page() { app.page = :map }
-    }
-    :help => {
-      widgets.page(() => guide.show_help())
-      keys.show([("enter", "map"), ("q", "quit")])
-      if keys.closes_page() { app.page = :map }
-    }
+    :briefing => guide.show_briefing(edit app)
+    :help => guide.show_help(edit app)
     :new_game => {
       map_page.show_without_handling_keys(app)
       confirm_new_game(edit app)
@@ -53,66 +42,11 @@ fn show_current_page(edit app: App) {
       map_page.show_without_handling_keys(app)
       show_persuasion(edit app, village)
     }
-    :plan(weir, month) => {
-      widgets.page(() => planner.show(app.game, weir, month))
-      keys.show([
-        ("enter", "map"),
-        ("←↑↓→", "pick"),
-        ("<>", "west/east"),
-        ("0", "usual"),
-        ("f", "forecast"),
-        ("?", "help"),
-        ("q", "quit"),
-      ])
-      handle_plan_keys(edit app, weir, month)
-    }
-    :forecast => {
-      widgets.page(() => records.show_forecast(app.game))
-      keys.show([("enter", "map"), ("w", "plan"), ("?", "help"), ("q", "quit")])
-      if is_typed('w') { app.open_plan() }
-      if keys.closes_page() { app.page = :map }
-    }
-    :report(year) => {
-      widgets.page(() => records.show_report(app.game, year))
-      keys.show([("enter", "map"), ("←→", "years"), ("h", "history"), ("q", "quit")])
-      if is_typed('h') { app.page = :history(year, 0) }
-      handle_record_keys(edit app)
-    }
-    :history(year, village) => {
-      widgets.page(() => records.show_history(app.game, year, village))
-      keys.show([
-        ("enter", "map"),
-        ("←↑↓→", "pick"),
-        ("m", "that year's map"),
-        ("r", "its report"),
-        ("q", "quit"),
-      ])
-      if is_typed('m') { app.open_past_map(year, village) }
-      if is_typed('r') { app.page = :report(year) }
-      handle_record_keys(edit app)
-    }
+    :plan(weir, month) => planner.show(edit app, weir, month)
+    :forecast => records.show_forecast(edit app)
+    :report(year) => records.show_report(edit app, year)
+    :history(year, village) => records.show_history(edit app, year, village)
   }
-}
-
-// A picture fills whatever room the words leave.
-fn show_briefing(game: Game) {
-  ui.column(padding: (1, 0), () => guide.show_briefing(game))
-  ui.label("")
-  ui.canvas((edit frame) => map.draw_landscape(edit frame))
-}
-
-fn handle_plan_keys(edit app: App, weir: Size, month: Month?) {
-  if keys.arrow() is some(direction) { app.move_cursor(direction) }
-  if keys.turn() is some(tenths) { app.turn_share(weir, month, tenths) }
-  if is_typed('0') and month is some(own) { app.game.set_own_share(weir, own, none) }
-  if is_typed('f') { app.open_forecast() }
-  if keys.closes_page() { app.page = :map }
-}
-
-// Space does nothing here, so that holding it down doesn't run past New Year.
-fn handle_record_keys(edit app: App) {
-  if keys.arrow() is some(direction) { app.browse(direction) }
-  if keys.closes_page() { app.page = :map }
 }
 
 fn show_persuasion(edit app: App, village: Size) {
