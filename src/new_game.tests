@@ -1,5 +1,4 @@
 // Starting a valley again with `n`, or going on to the next once it's won.
-import ./app { App }
 import ./chapter { Chapter }
 import ./game { Game }
 import ./player { escape, playing, press, screen_after, to_next_year }

@@ -1,9 +1,11 @@
 // The dialog in which the player asks a village for a pledge.
 import extra/term_ui as ui
 import extra/tui { Run }
+import ./app { App }
 import ./calendar { Calendar }
 import ./forecast { Prospect }
 import ./game { Game, pledges_a_year }
+import ./keys { is_typed }
 import ./palette { faint, good, run, strong, width }
 import ./widgets { line }
 
@@ -18,7 +20,34 @@ table advice(calendar: Calendar) -> Str {
   :nonstop => "three crops, no rest"
 }
 
-pub fn show(game: Game, village: Size) {
+// The key for each choice. With no calendar, the village is left to follow its best neighbor.
+table key_for(choice: Calendar?) -> Char {
+  some(:early)   => '1'
+  some(:middle)  => '2'
+  some(:late)    => '3'
+  some(:rains)   => '4'
+  some(:nonstop) => '5'
+  none           => '0'
+}
+
+pub fn show(edit app: App, village: Size) {
+  title = "Persuade {app.game.valley().villages[village].name}"
+
+  // If it were narrower, the panel's harvests would show beside its rows without their calendars.
+  ui.dialog("persuasion", title, width: :fill, () => {
+    show_choices(app.game, village)
+
+    ui.label("Esc closes this.", style: faint)
+    for calendar in Calendar.all {
+      if is_typed(key_for(calendar)) { app.persuade(village, calendar) }
+    }
+
+    if is_typed(key_for(none)) { app.persuade(village, none) }
+    if keys.closes_dialog(opened_by: 'p') { app.page = :map }
+  })
+}
+
+fn show_choices(game: Game, village: Size) {
   year = game.pledge_year() + 1
   alone = forecast.of_pledge(game, village, none)
   ui.label("For year {year}. You have {game.pledges_left()} of {pledges_a_year} persuasions left.")
@@ -33,9 +62,13 @@ pub fn show(game: Game, village: Size) {
     ui.label(months.pad_end(choice_width) + figures(name, "Valley"), style: faint)
   }
 
-  for at, calendar in Calendar.all {
+  for calendar in Calendar.all {
     mark = if game.pledges[village] == calendar { "★" } else { " " }
-    choice = [run("{at + 1} {mark}"), palette.badge(calendar), run(" {calendar.title.pad_end(8)}")]
+    choice = [
+      run("{key_for(calendar)} {mark}"),
+      palette.badge(calendar),
+      run(" {calendar.title.pad_end(8)}"),
+    ]
     show_choice(
       choice + palette.strip(calendar) + [run("  {advice(calendar)}", faint)],
       forecast.of_pledge(game, village, calendar),
@@ -43,7 +76,7 @@ pub fn show(game: Game, village: Size) {
   }
 
   // This harvest needs its calendar beside it, like any other.
-  var leave: List<Run> = [run("0  Leave it to follow its best neighbor")]
+  var leave: List<Run> = [run("{key_for(none)}  Leave it to follow its best neighbor")]
   if alone is :outcome(outcome) {
     leave += [run(" ("), palette.badge(outcome.calendar), run(")")]
   }
@@ -55,7 +88,6 @@ pub fn show(game: Game, village: Size) {
     "A pledge lasts a year. It can also hold a village to the calendar that it has.",
     style: faint,
   )
-  ui.label("Esc closes this.", style: faint)
 }
 
 fn show_choice(choice: [Run], prospect: Prospect) {

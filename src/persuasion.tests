@@ -1,6 +1,5 @@
 // The pledge's dialog: its choices, the numbers beside them, and the notice that follows. The rules
 // of pledges, with no screen, are in game.tests.
-import ./app { App }
 import ./calendar { month_names }
 import ./chapter { Chapter }
 import ./model
