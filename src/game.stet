@@ -1,5 +1,5 @@
 // A game in one valley, and the player's moves. It knows nothing about the screen.
-part game_saving
+part game_proofs, game_saving
 
 import json { Json }
 import ./calendar { Calendar, Month }
@@ -225,14 +225,6 @@ fn festivals(chapter: Chapter, past: [Year]) -> Size {
     .count(earned => earned)
 }
 
-proof fn one_festival_a_year(chapter: Chapter, before: [Year], after: [Year]) {
-  require after.size == before.size + 1 and before.is_prefix_of(after)
-
-  claim if festivals(chapter, before) returns had and festivals(chapter, after) returns has {
-    has <= had + 1
-  }
-}
-
 fn earned_festival(chapter: Chapter, year: Size, record: Year) -> Bool {
   Verdict.new(record, chapter.valley(), troubles_in(chapter, year)).is_festival(chapter.goal())
 }
@@ -326,30 +318,4 @@ pub fn Game.take_back(edit self, before: Game) {
   @current = before.current
   @month = before.month
   if @month == 0 { @waiting_pledges = replace(edit @pledges, before.pledges) }
-}
-
-// Takes back a month for each of the earlier games, and plays them all again. Returns none unless
-// those games led to this one. This is here only to be proved, since a claim can't make moves
-// itself.
-pub fn replayed(game: Game, earlier: [Game]) -> Game? {
-  claim if result is some(again) { again == game }
-
-  before = earlier.last() else return game
-  if not before.led_to(game) { return none }
-
-  var taken_back = copy game
-  taken_back.take_back(before)
-  var played = try replayed(taken_back, earlier[..earlier.size - 1])
-  prove played.flow(before.month) == before.flow(before.month)
-  played.play_month()
-  prove every at, farm in played.current.farms { farm == game.current.farms[at] }
-  played
-}
-
-// Whether playing this month gave the later game its farms, with the shares that its plan still has
-// for that month. Its pledges and the rest of its plan may have changed in any way.
-fn Game.led_to(self, later: Game) -> Bool {
-  var played = copy self
-  played.play_month()
-  played.current == later.current and @shares_in(@month) == later.shares_in(@month)
 }

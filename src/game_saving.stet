@@ -56,11 +56,6 @@ pub Game is StandIn {
   }
 }
 
-// No game is refused when it's read back, whether it was begun here or loaded from any save.
-pub proof fn every_game_is_accepted(game: Game) {
-  claim if Game.from_stand_in(game.stand_in()) returns loaded { loaded == game }
-}
-
 fn Saved.fits_valley(self) -> Bool {
   valley = @chapter.valley()
   @shares.size == valley.weirs.size
