@@ -225,12 +225,11 @@ pub fn App.begin_persuading(edit self) {
 
 pub fn App.persuade(edit self, village: Size, calendar: Calendar?) {
   @page = :map
-  name = @game.valley().villages[village].name
-  had_pledge = @game.pledges[village] is not none
+  had_pledge = @game.open_pledges()[village] is not none
   @notice = if not @game.persuade(village, calendar) {
     words.refusal(@game)
   } else if calendar is some(promised) {
-    "{name} will plant {promised.title} in year {@game.pledge_year() + 1}."
+    words.promise(@game, village, promised)
   } else {
     words.withdrawal(@game, village, had_pledge)
   }

@@ -28,7 +28,7 @@ pub type Prospect =
 // Returns what would come of a pledge, or of leaving the village alone if the calendar is none, in
 // the year that it counts for.
 pub fn of_pledge(game: Game, village: Size, calendar: Calendar?) -> Prospect {
-  require game.status() is :playing, village < game.pledges.size
+  require game.status() is :playing, village < game.current.farms.size
 
   var trial = copy game
   agrees = trial.persuade(village, calendar)

@@ -37,7 +37,7 @@ test "a forecast fits on 80 by 24 and comes true, in every year of every valley"
     expect_to_come_true(game)
 
     var pledged = copy game
-    _ = pledged.persuade(game.month % game.pledges.size, :nonstop)
+    _ = pledged.persuade(game.month % game.current.farms.size, :nonstop)
     expect_to_come_true(pledged)
   }
 }
@@ -49,7 +49,7 @@ test "a forecast comes true after any play" (chapter: Chapter, turns: [Turn; 4])
   var game = Game.new(chapter)
   for turn in turns {
     game.set_own_share(turn.place % game.shares.size, turn.month, turn.share)
-    _ = game.persuade(turn.place % game.pledges.size, turn.pledge)
+    _ = game.persuade(turn.place % game.current.farms.size, turn.pledge)
     expect_to_come_true(game)
     for _ in 0..turn.months {
       game.play_month()

@@ -15,7 +15,7 @@ pub fn comes_true(take game: Game) -> Bool {
 
 // If a choice has an outcome, the village agrees to it, and its year ends with just that outcome.
 pub fn pledge_comes_true(take game: Game, village: Size, calendar: Calendar?) -> Bool {
-  require game.status() is :playing, village < game.pledges.size
+  require game.status() is :playing, village < game.current.farms.size
 
   claim result
 

@@ -25,10 +25,17 @@ pub type Game {
   // months that have none of their own.
   pub readonly shares: List<Share>,
   pub readonly own_shares: List<OwnShares>,
-  // These are for the next January that's played. Until then they can be withdrawn.
-  pub readonly pledges: Pledges,
-  // Next year's pledges wait here once January has been taken back, until it's played again.
-  pub readonly waiting_pledges: Pledges,
+  // Pledges queue up for the Januaries to come. `pledges` are for the first one that will be
+  // played, and `waiting_pledges` for the one after it. Playing January moves the queue up, and
+  // taking that month back moves it down again.
+  //
+  //                 pledges        waiting_pledges
+  //   In January    this year's    next year's, if January was taken back
+  //   After it      next year's    none
+  //
+  // Other modules ask for `open_pledges` or `next_years_pledges`, and needn't know any of this.
+  pledges: Pledges,
+  waiting_pledges: Pledges,
 }
   claim @shares.size == @chapter.valley().weirs.size
   claim @own_shares.size == @shares.size
@@ -142,11 +149,16 @@ pub fn Game.set_own_share(edit self, weir: Size, month: Month, share: Share?) {
   @own_shares[weir][month] = share
 }
 
-// The year for which pledges are being taken.
+// The year that a pledge made now is for: this one until January is played, and then the next.
 pub fn Game.pledge_year(self) -> Size {
   if @month == 0 { @past.size } else { @past.size + 1 }
 }
 
+// The pledges for `pledge_year`, which are the only ones that the player can change now.
+pub fn Game.open_pledges(self) -> read Pledges { @pledges }
+
+// After January these are the open pledges. In January they can't be changed, and there are some
+// only if that month was taken back.
 pub fn Game.next_years_pledges(self) -> read Pledges {
   if @month == 0 { @waiting_pledges } else { @pledges }
 }
@@ -160,10 +172,10 @@ pub fn Game.pledges_left(self) -> Int {
   pledges_a_year - @pledges.count(pledge => pledge is not none)
 }
 
-// Has a village promise a calendar, or releases it from its promise if that's none. Returns false
-// if too many others have promised already.
+// Has a village promise a calendar for `pledge_year`, or releases it from its promise if that's
+// none. Returns false if too many others have promised already.
 pub fn Game.persuade(edit self, village: Size, calendar: Calendar?) -> Bool {
-  require village < @pledges.size
+  require village < @current.farms.size
 
   claim result
     == (calendar is none or old @pledges[village] is not none or (old self).pledges_left() > 0)

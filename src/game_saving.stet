@@ -9,6 +9,7 @@ pub data Saved {
   shares: List<Share>,
   // This is left out if no month has its own share, as in every save from before there were plans.
   own_shares: List<OwnShares>? = none,
+  // As in a `Game`, these are this year's in January, and next year's after it.
   pledges: Pledges,
   // This is left out unless January was taken back with a pledge for next year.
   waiting_pledges: Pledges? = none,

@@ -91,7 +91,7 @@ test "no pledge changes which calendar a harvest is shown with" (
       if game.status() is :playing { game.play_month() }
     }
 
-    _ = game.persuade(turn.village % game.pledges.size, turn.pledge)
+    _ = game.persuade(turn.village % game.current.farms.size, turn.pledge)
   }
 
   expect_true_credits(game)

@@ -13,12 +13,12 @@ test "the heading offers no persuasions once the last year has begun" {
 // Asks every village that hasn't pledged, and counts those that agree.
 fn villages_won_over(take game: Game) -> Int {
   var app = App { game }, won_over = 0
-  for at in 0..app.game.pledges.size {
-    if app.game.pledges[at] is not none { continue }
+  for at in 0..app.game.current.farms.size {
+    if app.game.open_pledges()[at] is not none { continue }
     app.selected = app.game.valley().villages[at].site
     app.begin_persuading()
     if app.page is :persuasion(village) { app.persuade(village, :late) }
-    won_over += Int(app.game.pledges[at] is not none)
+    won_over += Int(app.game.open_pledges()[at] is not none)
   }
 
   won_over

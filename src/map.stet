@@ -35,7 +35,9 @@ pub fn draw(edit frame: Frame, game: Game, lens: Lens, selected: Size) {
       :village(at) => {
         draw_name(edit frame, layout, site, game.year(year).farms[at].plan.calendar, style)
         draw_note(edit frame, layout, site, tiles[at].note)
-        if is_current and game.pledges[at] is some(promised) {
+
+        // A star marks a pledge that can still be withdrawn, whichever year that's for.
+        if is_current and game.open_pledges()[at] is some(promised) {
           draw_pledge(edit frame, layout, site, promised)
         }
       }

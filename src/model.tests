@@ -143,7 +143,8 @@ fn play_checked(edit game: Game) {
 
   expect (game.past.size * 12 + game.month, game.shares, game.own_shares)
     == (year * 12 + before.month + 1, before.shares, before.own_shares)
-  expect game.year(year).farms == List.filled_by(game.pledges.size, at => after_month(before, at))
+  expect game.year(year).farms
+    == List.filled_by(game.current.farms.size, at => after_month(before, at))
   if game.month > 0 { return }
 
   expected = outcome(game, year)
@@ -152,7 +153,8 @@ fn play_checked(edit game: Game) {
   ended = game.past[year].farms
   for at, farm in game.current.farms {
     followed = best_neighbor(game, year, at) else at
-    expect farm.plan.calendar == (before.pledges[at] else ended[followed].plan.calendar)
+    expect farm.plan.calendar
+      == (before.next_years_pledges()[at] else ended[followed].plan.calendar)
     expect farm.pests == ended[at].pests
   }
 }
@@ -176,7 +178,7 @@ test "any play goes as the model says" (chapter: Chapter, moves: List<Move>) {
     match move {
       :turn(weir, share) => game.set_share(weir % game.shares.size, share)
       :plan(weir, month, share) => game.set_own_share(weir % game.shares.size, month, share)
-      :persuade(village, calendar) => _ = game.persuade(village % game.pledges.size, calendar)
+      :persuade(village, calendar) => _ = game.persuade(village % game.current.farms.size, calendar)
       :months(count) => for _ in 0..count % 30 {
         if game.status() is :playing { play_checked(edit game) }
       }
@@ -201,7 +203,7 @@ test "any play with months taken back goes as the model says" (
 ) {
   var app = App.new(Game.new(chapter)), date = 0, started = 0
   var pledged = Map<(Int, Int), Calendar>(), farms_on = Map<Int, List<Farm>>()
-  (weirs, villages) = (app.game.shares.size, app.game.pledges.size)
+  (weirs, villages) = (app.game.shares.size, app.game.current.farms.size)
   for step in steps {
     match step {
       :plan(weir, month, share) => app.game.set_own_share(weir % weirs, month, share)

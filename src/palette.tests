@@ -55,7 +55,7 @@ test "every terrace, name, letter, note and stream can be seen on every map, in 
 
     // A terrace with no mark has only its ground to show it against the hillside.
     hillside = screen[20][panel_column - 2]
-    for village in 0..app.game.pledges.size {
+    for village in 0..app.game.current.farms.size {
       edge = terrace_cells(screen, app.game, village)[0]
       if edge.mark == ' ' {
         expect hue(edge.style.background) != hue(hillside.style.background)

@@ -51,6 +51,8 @@ fn show_village(game: Game, at: Size) {
   ui.label(words.losses(farm.crop))
   ui.label("")
   ui.text(words.why(game, game.past.size, at))
+
+  // A pledge for this year needs no row, since it's the reason above.
   if game.next_years_pledges()[at] is some(promised) {
     ui.label("★ Pledged {promised.title} next year")
   }

@@ -63,7 +63,7 @@ fn show_choices(game: Game, village: Size) {
   }
 
   for calendar in Calendar.all {
-    mark = if game.pledges[village] == calendar { "★" } else { " " }
+    mark = if game.open_pledges()[village] == calendar { "★" } else { " " }
     choice = [
       run("{key_for(calendar)} {mark}"),
       palette.badge(calendar),

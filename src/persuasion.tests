@@ -126,7 +126,7 @@ test "what's beside each choice fits and comes true, in every year of every vall
   var festivals = 0
   for turn, game in some_months(each(Chapter.all)) {
     if not game.has_year_to_plan() { continue }
-    village = turn % game.pledges.size
+    village = turn % game.current.farms.size
     var app = App { game, selected: game.valley().villages[village].site }
     dialog = press(edit app, "p")
     expect app.game == game and not dialog.contains("…")
@@ -258,9 +258,9 @@ test "every notice about a pledge is true, and its advice works" (
 test "the notices are whole on 80 columns, with any names and in the valley's last years" {
   chapter = each(Chapter.all)
   var january = every_month(chapter)[12 * (chapter.years - 2)]
-  for village in 0..january.pledges.size { _ = january.persuade(village, none) }
+  for village in 0..january.current.farms.size { _ = january.persuade(village, none) }
 
-  for village in 0..january.pledges.size {
+  for village in 0..january.current.farms.size {
     var app = App { game: january }, ledger = Ledger()
     expect_true_notice(edit app, edit ledger, village, :nonstop)
     _ = press(edit app, " ")

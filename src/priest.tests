@@ -32,7 +32,7 @@ fn prospects(take game: Game) -> Int {
 
 fn add_best_pledge(edit game: Game) {
   var best = copy game, best_score = prospects(game)
-  for village in 0..game.pledges.size {
+  for village in 0..game.current.farms.size {
     for calendar in Calendar.all {
       var trial = copy game
       if not trial.persuade(village, calendar) { continue }

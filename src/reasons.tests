@@ -55,7 +55,9 @@ test "the games that these tests look at have every kind of reason" {
   sentences = List
     .filled_by(
       game.past.size,
-      year => List.filled_by(game.pledges.size, at => explain(game, year, at).sentence).join("\n"),
+      year => List
+        .filled_by(game.current.farms.size, at => explain(game, year, at).sentence)
+        .join("\n"),
     )
     .join("\n")
   for kind in ["tradition", "persuaded", "no neighbor beat", ", like", "Copied"] {
@@ -79,7 +81,7 @@ test "the map and the panel give this year's reason" {
 test "the history and a past year's map give that year's reason" {
   game = finished(each(Chapter.all))
   for year in 0..game.past.size {
-    for at in 0..game.pledges.size {
+    for at in 0..game.current.farms.size {
       var app = App { game, page: :history(year, at), lens: Lens { layer: :calendars } }
       expected = explain(game, year, at)
       expect squeezed(press(edit app, "")).contains(expected.sentence)

@@ -67,7 +67,7 @@ test "a village's whole reason is shown, or else the warning" (
 ) {
   var game = Game.new(chapter)
   for _ in 0..2 { finish_year(edit game) }
-  at = village % game.pledges.size
+  at = village % game.current.farms.size
   var app = App { game, selected: game.valley().villages[at].site }
 
   screen = press(edit app, "", (columns, rows))
@@ -127,7 +127,7 @@ test "the reports and history of a whole game fit on 80 by 24" {
   for year in 0..app.game.past.size {
     app.page = :report(year)
     expect not press(edit app, "").contains("…")
-    for village in 0..app.game.pledges.size {
+    for village in 0..app.game.current.farms.size {
       app.page = :history(year, village)
       expect not press(edit app, "").contains("…")
       app.open_past_map(year, village)

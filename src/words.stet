@@ -1,5 +1,5 @@
 // The sentences that explain what happened.
-import ./calendar { month_names }
+import ./calendar { Calendar, month_names }
 import ./crop { Crop }
 import ./game { Game, pledges_a_year }
 import ./pests
@@ -29,29 +29,36 @@ pub fn why(game: Game, year: Size, village: Size) -> Text {
   }
 }
 
+// Says that a village has just pledged, and for which year.
+pub fn promise(game: Game, village: Size, calendar: Calendar) -> Text {
+  name = game.valley().villages[village].name
+  "{name} will plant {calendar.title} in year {game.pledge_year() + 1}."
+}
+
 // Says why a village won't pledge, and names those whose pledges can be withdrawn, in river order.
 pub fn refusal(game: Game) -> Text {
   var names = List<Text>()
   for at, village in game.valley().villages {
-    if game.pledges[at] is not none { names.push(village.name) }
+    if game.open_pledges()[at] is not none { names.push(village.name) }
   }
 
   last = names.pop() else panic("a village refuses only if others have pledged")
   "Only {pledges_a_year} villages a year. Press p and 0 on {names.join(", ")} or {last} to free it."
 }
 
-// Says what came of withdrawing a village's pledge, which leaves any that waits for next year.
+// Says what came of withdrawing a village's open pledge.
 pub fn withdrawal(game: Game, village: Size, had_pledge: Bool) -> Text {
   name = game.valley().villages[village].name
-  year = game.pledge_year() + 1
+  (year, next_year) = (game.pledge_year(), game.past.size + 1)
   outcome = if had_pledge {
-    "{name}'s pledge for year {year} is withdrawn."
+    "{name}'s pledge for year {year + 1} is withdrawn."
   } else {
-    "{name} had no pledge for year {year}."
+    "{name} had no pledge for year {year + 1}."
   }
 
-  waiting = game.waiting_pledges[village] else return outcome
-  "{outcome} Its {waiting.title} pledge for year {year + 1} stands."
+  // There's still one for next year only if January was taken back, so that this year's were open.
+  waiting = game.next_years_pledges()[village] else return outcome
+  "{outcome} Its {waiting.title} pledge for year {next_year + 1} stands."
 }
 
 pub fn losses(crop: Crop) -> Text {
