@@ -193,7 +193,7 @@ pub fn App.turn_weir(edit self, tenths: Int) {
   if @game.status() is not :playing { return }
 
   month = @game.month
-  @turn_share(at, if @game.own_shares[at][month] is none { none } else { month }, tenths)
+  @turn_share(at, if @game.has_own_share(at, month) { month } else { none }, tenths)
 }
 
 // Turns a month's share, which makes it that month's own, or the usual one if there's no month.
@@ -254,5 +254,3 @@ pub fn App.look_at(edit self, year: Int) {
 }
 
 fn App.look_at_latest(edit self) { @look_at(@game.latest_year()) }
-
-pub fn App.shown_year(self) -> Size { @lens.past_year else @game.past.size }

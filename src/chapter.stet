@@ -11,6 +11,9 @@ pub table Chapter | title: Str | lake: Size | first_pests: Pests | years: Size {
   ayung           | "Ayung"    | 520        | 120                | 10
 }
 
+// Winning the last valley wins the campaign.
+pub fn Chapter.is_last(self) -> Bool { Int(self) == Chapter.all.size - 1 }
+
 pub fn Chapter.valley(self) -> read Valley {
   claim result.is_sound() by { prove are_valleys_sound }
 

@@ -126,6 +126,10 @@ pub fn Game.share(self, weir: Size, month: Month) -> Share {
   @own_shares[weir][month] else @shares[weir]
 }
 
+pub fn Game.has_own_share(self, weir: Size, month: Month) -> Bool {
+  @own_shares[weir][month] is not none
+}
+
 fn Game.shares_in(self, month: Month) -> List<Share> {
   List.filled_by(@shares.size, weir => @share(weir, month))
 }
@@ -259,7 +263,8 @@ pub fn Game.latest_year(self) -> Size {
 
 // Returns the valley that a new game begins in. Only a win leads on, and the last goes round again.
 pub fn Game.next_chapter(self) -> Chapter {
-  if @status() is :won { Chapter.all[(Int(@chapter) + 1) % Chapter.all.size] } else { @chapter }
+  if @status() is not :won { return @chapter }
+  if @chapter.is_last() { Chapter.all[0] } else { Chapter.all[Int(@chapter) + 1] }
 }
 
 pub fn Game.play_month(edit self) {

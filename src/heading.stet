@@ -2,13 +2,14 @@
 import extra/tui { Run }
 import ./calendar { month_names }
 import ./game { Game, pledges_a_year }
+import ./layers { Lens }
 import ./palette { bad, faint, plain, run, strong }
 import ./troubles { Troubles }
 import ./widgets { line, line_that_fits }
 import ./words
 
-pub fn show(game: Game, past_year: Size?) {
-  date = past_year.map(year => "Looking back at year {year + 1}")
+pub fn show(game: Game, lens: Lens) {
+  date = lens.past_year.map(year => "Looking back at year {year + 1}")
     else "{month_names[game.month]}, year {game.past.size + 1}"
   persuasions = if game.has_year_to_plan() { game.pledges_left() } else { 0 }
   line([
@@ -22,21 +23,18 @@ pub fn show(game: Game, past_year: Size?) {
     ),
   ])
 
-  line_that_fits(
-    () => outlook(game, past_year, "Next year"),
-    () => outlook(game, past_year, "Next"),
-  )
+  line_that_fits(() => outlook(game, lens, "Next year"), () => outlook(game, lens, "Next"))
 }
 
 // The troubles of the year on the map, and of the next if that's still to come.
-fn outlook(game: Game, past_year: Size?, next_title: Str) -> List<Run> {
-  year = past_year else game.past.size
-  var runs = announcement(game, year, if past_year is none { "Now" } else { "Then" })
+fn outlook(game: Game, lens: Lens, next_title: Str) -> List<Run> {
+  year = lens.year(game)
+  var runs = announcement(game, year, if lens.past_year is none { "Now" } else { "Then" })
   if game.troubles(year).quota > 0 {
     runs.push(run(" (has {game.year(year).planting(:nonstop)})"))
   }
 
-  if past_year is none and year + 1 < game.chapter.years {
+  if lens.past_year is none and year + 1 < game.chapter.years {
     runs += announcement(game, year + 1, "  {next_title}")
   }
 

@@ -2,7 +2,7 @@
 import extra/tui { Run }
 import ./calendar { Calendar, Stage }
 import ./game { Game }
-import ./palette { Paint, Rgb, alarm, black, dust, faint, rgb, run, white }
+import ./palette { Paint, Rgb, alarm, black, dust, faint, rgb, run, warning }
 import ./pests
 import ./river { Gauge }
 import ./words
@@ -18,6 +18,9 @@ pub table Layer | title: Str {
 // What the map shows. A past year has its totals, and the current one has the month to be played.
 pub data Lens { layer: Layer = :fields, past_year: Size? = none }
 
+// The year that's on the map.
+pub fn Lens.year(self, game: Game) -> Size { @past_year else game.past.size }
+
 // How one village looks. The note is written on its lowest terrace.
 pub data Tile { paint: Paint, note: Run }
 
@@ -26,7 +29,7 @@ const healthy = rgb(190, 215, 160)
 const watered = rgb(105, 175, 220)
 
 pub fn tile(game: Game, lens: Lens, village: Size, gauge: Gauge) -> Tile {
-  year = lens.past_year else game.past.size
+  year = lens.year(game)
   farm = game.year(year).farms[village]
   is_past = lens.past_year is not none
   match lens.layer {
@@ -60,18 +63,18 @@ fn percent_missing(gauge: Gauge) -> Int {
 fn fields_tile(stage: Stage, gauge: Gauge, level: pests.Pests) -> Tile {
   paint = palette.stage_paint(stage)
   var warnings = List<Text>()
-  if gauge.taken < gauge.stop.need { warnings.push("dry") }
+  if gauge.is_short() { warnings.push("dry") }
   if level >= pests.serious { warnings.push("**") }
 
   Tile {
     paint: Paint { ..paint, ground: paint.ground.toward(dust, percent_missing(gauge)) },
-    note: run(warnings.join(" "), white.on(alarm)),
+    note: run(warnings.join(" "), warning),
   }
 }
 
 fn water_tile(gauge: Gauge) -> Tile {
   if gauge.stop.need == 0 { return noted(bare, dust, "") }
-  if gauge.taken == gauge.stop.need { return noted("≈", watered, "{gauge.taken}") }
+  if not gauge.is_short() { return noted("≈", watered, "{gauge.taken}") }
   noted(" ", palette.gold.toward(alarm, percent_missing(gauge)), "{gauge.taken}/{gauge.stop.need}")
 }
 
@@ -85,7 +88,7 @@ pub fn legend(lens: Lens) -> List<Run> {
     :fields => Stage.all.flat_map(stage => {
       paint = palette.stage_paint(stage)
       [run(paint.mark.repeat(2), paint.style()), run(" {stage.name}  ", faint)]
-    }) + [run("**", white.on(alarm)), run(" pests", faint)]
+    }) + [run("**", warning), run(" pests", faint)]
     :water if is_past => [run("baskets a field lost to thirst", faint)]
     :water => [run("water taken this month / needed, if that's more", faint)]
     :pests if is_past => [run("baskets a field lost to pests", faint)]

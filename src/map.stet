@@ -14,7 +14,7 @@ pub fn draw(edit frame: Frame, game: Game, lens: Lens, selected: Size) {
   valley = game.valley()
   layout = Layout.new(valley, frame.columns, frame.rows)
   flow = game.flow(game.month)
-  year = lens.past_year else game.past.size
+  year = lens.year(game)
   is_current = lens.past_year is none
   tiles = List.filled_by(
     valley.villages.size,
@@ -60,7 +60,7 @@ pub fn draw_landscape(edit frame: Frame) {
 }
 
 fn weather(game: Game, lens: Lens) -> Weather {
-  if game.troubles(lens.past_year else game.past.size).drought_percent > 0 { return :parched }
+  if game.troubles(lens.year(game)).drought_percent > 0 { return :parched }
   if lens.past_year is none and troubles.is_rainy(game.month) { :rainy } else { :clear }
 }
 

@@ -20,7 +20,7 @@ pub fn show(edit app: App) {
 
 // This is also what lies behind a dialog.
 pub fn show_without_handling_keys(app: App) {
-  heading.show(app.game, app.lens.past_year)
+  heading.show(app.game, app.lens)
   ui.row(height: :fill, gap: 1, () => {
     ui.canvas((edit frame) => map.draw(edit frame, app.game, app.lens, app.selected))
     ui.column(
@@ -83,8 +83,8 @@ fn handle_keys(edit app: App) {
   if is_typed('w') { app.open_plan() }
   if is_typed('f') { app.open_forecast() }
   if is_typed('m') { app.next_layer() }
-  if is_typed('[') { app.look_at(app.shown_year() - 1) }
-  if is_typed(']') { app.look_at(app.shown_year() + 1) }
+  if is_typed('[') { app.look_at(app.lens.year(app.game) - 1) }
+  if is_typed(']') { app.look_at(app.lens.year(app.game) + 1) }
   if is_typed('r') { app.open_report() }
   if is_typed('h') { app.open_history() }
   if is_typed('g') { app.page = :briefing }

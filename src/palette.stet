@@ -43,6 +43,9 @@ pub const dust = rgb(150, 120, 85)
 pub const gold = rgb(255, 208, 80)
 pub const alarm = rgb(190, 40, 35)
 
+// For what has gone wrong, whether in a village's fields, with a save or with the terminal's size.
+pub const warning = white.on(alarm)
+
 // Text outside the map uses the terminal's own colors, so that it suits a light theme too.
 pub const plain = Style {}
 pub const strong = Style { bold: true }

@@ -78,11 +78,11 @@ test "with 16 colors, no two stages share their colors, and none has the warning
   var stages = Map<(Color, Color), Stage>()
   for game in some_months(each(Chapter.all)) {
     screen = seen(App { game, selected: 1 }, :ansi16)
-    warning = screen[22].first_where(cell => cell.mark == '*') else panic("there's no legend")
+    pests = screen[22].first_where(cell => cell.mark == '*') else panic("there's no legend")
     for cell in screen.join([]).filter(cell => cell.style.background is not :usual) {
       stage = Stage.all.first_where(stage => stage_paint(stage).mark == "{cell.mark}") else continue
       (color, background) = (hue(cell.style.color), hue(cell.style.background))
-      expect background != hue(warning.style.background)
+      expect background != hue(pests.style.background)
       expect stages.get_or_insert((color, background), stage) == stage
     }
   }
@@ -121,9 +121,9 @@ test "with 16 colors, a warning stands out from fallow fields, and pests can be 
     type_until(game, "\r    ", "May, year 1")
     for name in ["Sebatu", "Bedulu"] {
       terrace = terrace_of(game, name)
-      (field, warning) = (terrace[0], terrace[4])
-      expect (field.mark, warning.mark) == ('.', '*')
-      expect hue(field.style.background) != hue(warning.style.background)
+      (field, pests) = (terrace[0], terrace[4])
+      expect (field.mark, pests.mark) == ('.', '*')
+      expect hue(field.style.background) != hue(pests.style.background)
     }
 
     type_until(game, "mm", "100% is a plague")

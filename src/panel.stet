@@ -74,10 +74,7 @@ fn show_village(game: Game, at: Size) {
 
 fn water_supply(gauge: Gauge) -> Run {
   if gauge.stop.need == 0 { return run("Needs no water") }
-  run(
-    "Water {gauge.taken} of {gauge.stop.need}",
-    if gauge.taken < gauge.stop.need { bad } else { plain },
-  )
+  run("Water {gauge.taken} of {gauge.stop.need}", if gauge.is_short() { bad } else { plain })
 }
 
 fn show_past_village(game: Game, year: Size, at: Size) {
@@ -127,7 +124,7 @@ fn dry_months(game: Game, site: Size) -> List<Run> {
   List.filled_by(12, month => {
     if month < game.month { return run(" ") }
     gauge = game.flow(month).gauges[site]
-    if gauge.taken < gauge.stop.need { run("!", bad) } else { run("·", faint) }
+    if gauge.is_short() { run("!", bad) } else { run("·", faint) }
   })
 }
 
@@ -145,10 +142,10 @@ fn show_weir(game: Game, at: Size) {
     run("{100 - share * 10}% >".pad_start(8)),
   ])
   ui.label(
-    if game.own_shares[at][game.month] is none {
-      "The usual share"
-    } else {
+    if game.has_own_share(at, game.month) {
       "{month_names[game.month][..3]}'s own share (usual {game.shares[at] * 10}%)"
+    } else {
+      "The usual share"
     }
   )
   ui.label("Water sent / needed below", style: faint)
@@ -170,7 +167,7 @@ fn branch(game: Game, flow: Flow, first_site: Size, sent: Size, width: Size) -> 
   valley = game.valley()
   gauges = valley.villages_from(first_site).map(at => flow.gauges[valley.villages[at].site])
   needed = gauges.sum(gauge => gauge.stop.need)
-  is_short = gauges.any(gauge => gauge.taken < gauge.stop.need)
+  is_short = gauges.any(gauge => gauge.is_short())
   figures = "{if is_short { "!" } else { "" }}{sent}/{"{needed}".pad_end(3)}"
   run(figures.pad_start(width), if is_short { bad } else { plain })
 }

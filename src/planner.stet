@@ -68,7 +68,7 @@ fn show_grid(game: Game, cursor_weir: Size, cursor_month: Month?) {
   for at, weir in game.valley().weirs {
     usual = cell(game.shares[at], false, at == cursor_weir and cursor_month is none)
     show_row(game.valley().sites[weir.site].name, usual, month => {
-      is_own = game.own_shares[at][month] is not none
+      is_own = game.has_own_share(at, month)
       cell(game.share(at, month), is_own, at == cursor_weir and cursor_month == month)
     })
   }
@@ -119,10 +119,6 @@ fn shortages(game: Game, month: Month) -> List<Text> {
   flow = game.flow(month)
   game.valley().villages.filter_map(village => {
     gauge = flow.gauges[village.site]
-    if gauge.taken < gauge.stop.need {
-      "{village.name} {gauge.taken} of {gauge.stop.need}"
-    } else {
-      none
-    }
+    if gauge.is_short() { "{village.name} {gauge.taken} of {gauge.stop.need}" } else { none }
   })
 }

@@ -11,6 +11,8 @@ pub data Stop { need: Size, share: Share, west: Size, east: Size }
 // What happened at a stop.
 pub data Gauge { stop: Stop, arriving: Size, taken: Size, to_west: Size, to_east: Size }
 
+pub fn Gauge.is_short(self) -> Bool { @taken < @stop.need }
+
 pub data Flow { gauges: List<Gauge>, to_sea: Size }
 
 pub fn runs_downhill(stops: [Stop]) -> Bool {

@@ -1,7 +1,7 @@
 // The warnings that a save failed, and that the terminal is too small.
 import extra/term_ui as ui
 import ./app { App }
-import ./palette
+import ./palette { warning }
 
 // The smallest terminal that every page fits on.
 const least_columns = 80
@@ -9,9 +9,8 @@ const least_rows = 24
 
 // These float over any page or dialog, at the top and the bottom so that neither hides the other.
 pub fn show(app: App, columns: Size, rows: Size) {
-  style = palette.white.on(palette.alarm)
   if app.save_failure is some(reason) {
-    ui.overlay(:top_right, () => ui.label(" Not saved: {reason} ", style: style))
+    ui.overlay(:top_right, () => ui.label(" Not saved: {reason} ", style: warning))
   }
 
   if columns < least_columns or rows < least_rows {
@@ -19,7 +18,7 @@ pub fn show(app: App, columns: Size, rows: Size) {
     padded = " {needs} "
     ui.overlay(
       :bottom_right,
-      () => ui.text(if padded.size <= columns { padded } else { needs }, style: style),
+      () => ui.text(if padded.size <= columns { padded } else { needs }, style: warning),
     )
   }
 }

@@ -86,7 +86,7 @@ pub fn standing(game: Game) -> Text {
       years_left = game.chapter.years - game.past.size
       "You need {missing} more, and have {years_left.with_noun("year", "years")} left."
     }
-    :won if game.chapter is :ayung => "All three valleys are won!"
+    :won if game.chapter.is_last() => "All three valleys are won!"
     :won => "The valley is won!"
     :lost => "Too few years are left, and the valley is lost."
   }
@@ -96,7 +96,7 @@ pub fn standing(game: Game) -> Text {
 pub fn foreseen_standing(ahead: Game) -> Text {
   match ahead.status() {
     :playing => standing(ahead)
-    :won if ahead.chapter is :ayung => "All three valleys would be won!"
+    :won if ahead.chapter.is_last() => "All three valleys would be won!"
     :won => "The valley would be won!"
     :lost => "Too few years would be left, and the valley would be lost."
   }
@@ -106,5 +106,5 @@ pub fn foreseen_standing(ahead: Game) -> Text {
 pub fn new_game(game: Game) -> Text {
   next = game.next_chapter()
   if next == game.chapter { return "start the {next.title} again" }
-  if Int(next) == 0 { "begin a new campaign" } else { "go on to the {next.title}" }
+  if game.chapter.is_last() { "begin a new campaign" } else { "go on to the {next.title}" }
 }
