@@ -108,8 +108,9 @@ fn App.look_ahead(edit self, page: Page) {
   }
 }
 
-// Moves the plan's cursor, as far as the grid's edges. The usual share comes before January.
-pub fn App.move_cursor(edit self, direction: Direction) {
+// Moves the plan's cursor, as far as the grid's edges. The usual share comes before January,
+// in column -1, for which `Month.of` gives none.
+pub fn App.move_plan_cursor(edit self, direction: Direction) {
   :plan(weir, month) = @page else return
   column = if month is some(at) { at } else { -1 }
   @page = :plan(
@@ -118,23 +119,25 @@ pub fn App.move_cursor(edit self, direction: Direction) {
   )
 }
 
+const nothing_to_look_back_on = "There's nothing to look back on until a year has passed."
+
 pub fn App.open_report(edit self) {
-  if @last_finished_year() is some(year) { @page = :report(year) }
+  match @year_to_look_back_on() {
+    some(year) => @page = :report(year)
+    none => @notice = nothing_to_look_back_on
+  }
 }
 
 pub fn App.open_history(edit self) {
-  year = @last_finished_year() else return
-  @page = :history(year, if @game.valley().sites[@selected].place is :village(at) { at } else { 0 })
-}
-
-// Returns the past year that's on the map, or else the last one. If there's none, it says so.
-fn App.last_finished_year(edit self) -> Size? {
-  if @game.past.is_empty() {
-    @notice = "There's nothing to look back on until a year has passed."
+  village = if @game.valley().sites[@selected].place is :village(at) { at } else { 0 }
+  match @year_to_look_back_on() {
+    some(year) => @page = :history(year, village)
+    none => @notice = nothing_to_look_back_on
   }
-
-  @lens.past_year else Size.of(@game.past.size - 1)
 }
+
+// Returns the past year that's on the map, or else the last one to end, if any has.
+fn App.year_to_look_back_on(self) -> Size? { @lens.past_year else Size.of(@game.past.size - 1) }
 
 // Moves through the years and villages of a report or the history, as far as their ends.
 pub fn App.browse(edit self, direction: Direction) {
@@ -156,8 +159,9 @@ pub fn App.open_past_map(edit self, year: Size, village: Size) {
   @look_at(year)
 }
 
-// Selects the nearest site that lies in this direction, and prefers one that's straight ahead.
-pub fn App.move(edit self, direction: Direction) {
+// Selects the map's nearest site that lies in this direction, and prefers one that's straight
+// ahead.
+pub fn App.select_site_toward(edit self, direction: Direction) {
   sites = @game.valley().sites
   from = sites[@selected]
   var nearest: (Int, Size)? = none
@@ -179,7 +183,7 @@ fn depth(site: Site) -> Int {
   30 * site.spot.tier + if site.place is :weir(_) { 0 } else { 15 }
 }
 
-pub fn App.select_next(edit self) { @selected = (@selected + 1) % @game.valley().sites.size }
+pub fn App.select_next_site(edit self) { @selected = (@selected + 1) % @game.valley().sites.size }
 
 // Sends this many more tenths of the selected weir's water west, unless a branch is already closed.
 // It turns whichever share counts this month.

@@ -53,7 +53,7 @@ pub fn tile(game: Game, lens: Lens, village: Size, gauge: Gauge) -> Tile {
 
 fn noted(mark: Str, ground: Rgb, note: Str) -> Tile {
   style = black.on(ground)
-  Tile { paint: Paint { mark, ground, basic: style }, note: run(note, style) }
+  Tile { paint: Paint { mark, ground, in_16_colors: style }, note: run(note, style) }
 }
 
 fn percent_missing(gauge: Gauge) -> Int {

@@ -76,8 +76,8 @@ const brief_playing_keys: [(Str, Str); 9] = [
 ]
 
 fn handle_keys(edit app: App) {
-  if keys.arrow() is some(direction) { app.move(direction) }
-  if ui.is_pressed(:tab) { app.select_next() }
+  if keys.arrow() is some(direction) { app.select_site_toward(direction) }
+  if ui.is_pressed(:tab) { app.select_next_site() }
   if keys.turn() is some(tenths) { app.turn_weir(tenths) }
   if is_typed('p') { app.begin_persuading() }
   if is_typed('w') { app.open_plan() }

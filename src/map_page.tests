@@ -25,7 +25,7 @@ test "the arrows reach every village and weir" {
   while next < reached.size {
     for direction in Direction.all {
       app.selected = reached[next]
-      app.move(direction)
+      app.select_site_toward(direction)
       reached.push_unique(app.selected)
     }
 

@@ -58,11 +58,11 @@ pub fn run(text: Str, style: Style = plain) -> Run { Run { text, style } }
 pub fn width(runs: [Run]) -> Int { runs.sum(part => part.text.char_count()) }
 
 // How a patch of terraces is painted. Its mark is a darker shade of its ground, but 16 colors have
-// no such shades, so with those it's painted in `basic` instead.
-pub data Paint { mark: Text, ground: Rgb, basic: Style }
+// no such shades, so with those it has a style of its own.
+pub data Paint { mark: Text, ground: Rgb, in_16_colors: Style }
 
 pub fn Paint.style(self) -> Style {
-  if Colors.support() is :ansi16 { @basic } else { @ground.toward(black, 45).on(@ground) }
+  if Colors.support() is :ansi16 { @in_16_colors } else { @ground.toward(black, 45).on(@ground) }
 }
 
 const bright_green = Color.numbered(10)
@@ -71,11 +71,11 @@ const bright_yellow = Color.numbered(11)
 // Some terminals show a bright background as a plain one, so no two stages differ just by that.
 // Red is the warnings' background.
 pub table stage_paint(stage: Stage) -> Paint {
-  :flooded => Paint { mark: "≈", ground: rgb(105, 175, 220), basic: pair(:blue, :cyan) }
-  :green   => Paint { mark: ",", ground: rgb(125, 205, 95), basic: pair(:black, bright_green) }
-  :heading => Paint { mark: "\"", ground: rgb(170, 195, 60), basic: pair(:blue, :yellow) }
-  :ripe    => Paint { mark: "¥", ground: rgb(240, 195, 65), basic: pair(:black, bright_yellow) }
-  :fallow  => Paint { mark: ".", ground: rgb(140, 105, 72), basic: pair(:yellow, :black) }
+  :flooded => Paint { mark: "≈", ground: rgb(105, 175, 220), in_16_colors: pair(:blue, :cyan) }
+  :green   => Paint { mark: ",", ground: rgb(125, 205, 95), in_16_colors: pair(:black, bright_green) }
+  :heading => Paint { mark: "\"", ground: rgb(170, 195, 60), in_16_colors: pair(:blue, :yellow) }
+  :ripe    => Paint { mark: "¥", ground: rgb(240, 195, 65), in_16_colors: pair(:black, bright_yellow) }
+  :fallow  => Paint { mark: ".", ground: rgb(140, 105, 72), in_16_colors: pair(:yellow, :black) }
 }
 
 fn pair(color: Color, background: Color) -> Style { Style { color, background } }

@@ -31,7 +31,7 @@ pub fn show(edit app: App, weir: Size, month: Month?) {
     ("?", "help"),
     ("q", "quit"),
   ])
-  if keys.arrow() is some(direction) { app.move_cursor(direction) }
+  if keys.arrow() is some(direction) { app.move_plan_cursor(direction) }
   if keys.turn() is some(tenths) { app.turn_share(weir, month, tenths) }
   if is_typed('0') and month is some(own) { app.game.set_own_share(weir, own, none) }
   if is_typed('f') { app.open_forecast() }
