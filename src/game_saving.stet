@@ -38,7 +38,7 @@ pub Game is StandIn {
   }
 
   fn from_stand_in(take saved: Saved) -> Game? {
-    if not (saved.fits_valley() and saved.keeps_rules() and saved.is_within_reach()) { return none }
+    if not saved.could_have_been_played() { return none }
 
     Saved {
       chapter,
@@ -57,6 +57,16 @@ pub Game is StandIn {
   }
 }
 
+// Each of these checks one group of the claims on `Game`. The sizes come first, since the others
+// rely on them.
+fn Saved.could_have_been_played(self) -> Bool {
+  @fits_valley()
+    and @keeps_rules_of_pledges()
+    and @keeps_rules_of_copying()
+    and @has_rice_as_planted()
+    and @stops_when_valley_ends()
+}
+
 fn Saved.fits_valley(self) -> Bool {
   valley = @chapter.valley()
   @shares.size == valley.weirs.size
@@ -67,8 +77,7 @@ fn Saved.fits_valley(self) -> Bool {
     and @past.all(year => year.farms.size == valley.villages.size)
 }
 
-fn Saved.keeps_rules(self) -> Bool {
-  valley = @chapter.valley()
+fn Saved.keeps_rules_of_pledges(self) -> Bool {
   may_wait = if @month == 0 { pledges_a_year } else { 0 }
   @pledges.count(pledge => pledge is not none) <= pledges_a_year
     and (@waiting_pledges is not some(waiting)
@@ -76,16 +85,22 @@ fn Saved.keeps_rules(self) -> Bool {
     and @current.persuaded() <= pledges_a_year
     and @past.all(year => year.persuaded() <= pledges_a_year)
     and (@month > 0 or @current.honors(@pledges))
-    and every at in 1..@past.size { @past[at].follows(@past[at - 1], valley) }
-    and (@past.last() is not some(before) or @current.follows(before, valley))
 }
 
-// Rules out the other things that play never leads to, and that the screen couldn't explain.
-fn Saved.is_within_reach(self) -> Bool {
-  @past.size <= @chapter.years
-    and (@past.first() else @current).keeps_tradition(@chapter.valley())
-    and @current.is_grown_for(@month, troubles_in(@chapter, @past.size))
+fn Saved.keeps_rules_of_copying(self) -> Bool {
+  valley = @chapter.valley()
+  every at in 1..@past.size { @past[at].follows(@past[at - 1], valley) }
+    and (@past.last() is not some(before) or @current.follows(before, valley))
+    and (@past.first() else @current).keeps_tradition(valley)
+}
+
+fn Saved.has_rice_as_planted(self) -> Bool {
+  @current.is_grown_for(@month, troubles_in(@chapter, @past.size))
     and every at, year in @past { year.is_grown_for(12, troubles_in(@chapter, at)) }
+}
+
+fn Saved.stops_when_valley_ends(self) -> Bool {
+  @past.size <= @chapter.years
     and festivals(@chapter, @past) <= @chapter.goal().festivals
     and every year in 0..@past.size { status_after(@chapter, @past[..year]) is :playing }
     and (@month == 0 or status_after(@chapter, @past) is :playing)
