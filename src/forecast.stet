@@ -13,6 +13,10 @@ pub fn year_end(game: Game) -> Game {
   claim result.past.size == game.past.size + 1 and result.month == 0
 
   var next = copy game
+
+  // The test that the valley is still being played stays, since `Verdict.new` isn't proved free of
+  // panics.
+  // allow(slow-guard): it reads at most ten years, for each of at most twelve months.
   next.play_month()
   if next.month == 0 { next } else { year_end(next) }
 }
