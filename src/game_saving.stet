@@ -38,7 +38,14 @@ pub Game is StandIn {
   }
 
   fn from_stand_in(take saved: Saved) -> Game? {
-    if not saved.could_have_been_played() { return none }
+    // Each of these checks one group of the claims on `Game`. The sizes come first, since the
+    // others rely on them.
+    could_have_been_played = saved.fits_valley()
+      and saved.keeps_rules_of_pledges()
+      and saved.keeps_rules_of_copying()
+      and saved.has_rice_as_planted()
+      and saved.stops_when_valley_ends()
+    if not could_have_been_played { return none }
 
     Saved {
       chapter,
@@ -55,16 +62,6 @@ pub Game is StandIn {
     waiting_pledges = waiting else no_pledges(pledges.size)
     Game { chapter, past, current, month, shares, own_shares, pledges, waiting_pledges }
   }
-}
-
-// Each of these checks one group of the claims on `Game`. The sizes come first, since the others
-// rely on them.
-fn Saved.could_have_been_played(self) -> Bool {
-  @fits_valley()
-    and @keeps_rules_of_pledges()
-    and @keeps_rules_of_copying()
-    and @has_rice_as_planted()
-    and @stops_when_valley_ends()
 }
 
 fn Saved.fits_valley(self) -> Bool {
@@ -88,10 +85,9 @@ fn Saved.keeps_rules_of_pledges(self) -> Bool {
 }
 
 fn Saved.keeps_rules_of_copying(self) -> Bool {
-  valley = @chapter.valley()
-  every at in 1..@past.size { @past[at].follows(@past[at - 1], valley) }
-    and (@past.last() is not some(before) or @current.follows(before, valley))
-    and (@past.first() else @current).keeps_tradition(valley)
+  (@past.first() else @current).keeps_tradition(@chapter.valley())
+    and every at in 1..@past.size { @past[at].follows(@past[at - 1], @chapter.valley()) }
+    and (@past.last() is not some(before) or @current.follows(before, @chapter.valley()))
 }
 
 fn Saved.has_rice_as_planted(self) -> Bool {
