@@ -13,8 +13,8 @@
 7. Every valley can be won, and none is won by doing nothing.
 8. Wherever a harvest is shown with a calendar, I can see which calendar really earned it.
 9. Every month, each weir divides as my plan says.
-10. A forecast comes true, to the basket, if I change nothing more. So do the numbers beside a pledge
-    that I choose.
+10. A forecast comes true, to the basket, if I change nothing more. So do the numbers beside a
+    pledge that I choose.
 11. Looking ahead never changes my campaign or its save.
 12. If I take back months and play them again, changing nothing, with the plan that they were first
     played with, my campaign is just as it was.
@@ -52,7 +52,8 @@
   levy, which lowers the valley's average and never a village's own harvest.
 
 ### Water and the plan
-- The lake is the only source of water. Rain on the map is scenery, and unused water runs to the sea.
+- The lake is the only source of water. Rain on the map is scenery, and unused water runs to the
+  sea.
 - A weir is set in tenths, and a turn past 0 or 10 changes nothing. A measure that can't be divided
   goes east.
 - A change to a month already played counts from the next year, unless that month is taken back.

@@ -9,8 +9,8 @@ year to plant a calendar of your choice. At New Year, each of the others copies 
 if that one harvested more per field. So one good example can travel a whole valley.
 
 A year earns a festival if the valley's harvest is good and no village goes hungry, and enough
-festivals win the valley. A campaign has three valleys, which bring droughts, outbreaks of pests, and
-officials who want nonstop planting.
+festivals win the valley. A campaign has three valleys, which bring droughts, outbreaks of pests,
+and officials who want nonstop planting.
 
 ## How to play
 
@@ -83,8 +83,8 @@ The last column shows your example traveling. Pujung, Mas and Bedulu take up Mid
 asked, because a neighbor did better with it. Press Enter to go on to year 2, or `q` to quit.
 
 ## What's proved
-Everything in this section is proved. It holds in any game, new or loaded, unless the program crashes
-or hangs. It's about the game's moves, and not about the keys or the screen.
+Everything in this section is proved. It holds in any game, new or loaded, unless the program
+crashes or hangs. It's about the game's moves, and not about the keys or the screen.
 
 - **Water.** What the villages take, and what reaches the sea, add up to what the lake gave. Each
   place receives exactly what those above passed on. A village takes what its fields need if that's
@@ -114,8 +114,8 @@ or hangs. It's about the game's moves, and not about the keys or the screen.
   Your plan and next year's pledges stay, and January gets its own pledges back. If you play the
   months again with the plan that they first had, and change nothing else, the game is just as it
   was. Nothing is taken back in January, or once the valley is over.
-- **Saves.** Play never leads to a game that would be refused as breaking the rules. Nothing is saved
-  until a folder has been locked, and a save has been read or found missing.
+- **Saves.** Play never leads to a game that would be refused as breaking the rules. Nothing is
+  saved until a folder has been locked, and a save has been read or found missing.
 
 ## What's checked as it runs
 A save is refused when it's read if it breaks the rules of copying, persuasion or harvests above, or
@@ -133,8 +133,8 @@ Nothing in this section is proved. The tests try it on chosen and generated game
   valley would end first. Looking ahead writes no save.
 - **Copying.** A village's neighbors are those that the river and the footpaths join to it. A tie
   goes to its own calendar, and then to the first neighbor on the river.
-- **Persuasion.** The persuasions that you have left are counted rightly, and you're turned away when
-  there's no year left to plan. The notices about pledges are true and fit on 80 columns, and a
+- **Persuasion.** The persuasions that you have left are counted rightly, and you're turned away
+  when there's no year left to plan. The notices about pledges are true and fit on 80 columns, and a
   refusal names just the villages that can be freed.
 - **Pests.** They breed on rice as fast as the model says, and every neighbor passes on a share of
   its pests each month. An outbreak strikes the village that was announced.
@@ -142,10 +142,10 @@ Nothing in this section is proved. The tests try it on chosen and generated game
   doing nothing or by only sharing its water by fields.
 - **Taking back.** The right copy of the game is kept for each month, among any other moves, and
   none is kept after a restart.
-- **Saves.** Every kind of move is saved, and a campaign comes back after a quit, a kill or a failing
-  disk. A save from the first release is still read. A damaged one is left alone, and so is one
-  that's replaced during play, even by a backup from one move before. The folder that's locked is the
-  one with the save, and it stays locked, so a second copy of the game can't play there.
+- **Saves.** Every kind of move is saved, and a campaign comes back after a quit, a kill or a
+  failing disk. A save from the first release is still read. A damaged one is left alone, and so is
+  one that's replaced during play, even by a backup from one move before. The folder that's locked
+  is the one with the save, and it stays locked, so a second copy of the game can't play there.
 - **The keys.** Each key makes the move that it should, and the first year above goes as shown.
 - **The screen.** In one game that lasts through all of each valley's years, the reasons and numbers
   on the maps, panels, reports, history, plan, forecast and pledge's dialog are the real ones, and
